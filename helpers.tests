@@ -1,0 +1,49 @@
+// What the tests share. None of it calls the package.
+
+import random
+
+// Reads "0120" as four symbols.
+pub fn digits(text: Str) -> List<Int> { text.bytes.map(digit => Int(digit) - Int('0')) }
+
+pub fn spelled(bits: [Bool]) -> Text {
+  bits.map(bit => if bit { "1" } else { "0" }).join("")
+}
+
+// Every sequence of `length` rolls of a die whose faces are numbered from 0.
+pub fn all_inputs(faces: Int, length: Size) -> List<List<Int>> {
+  List.filled_by(faces.pow(length), n => List.filled_by(length, at => n / faces.pow(at) % faces))
+}
+
+pub fn rolls(seed: Int, weights: [F64], count: Size) -> List<Int> {
+  var rng = random.new(seed)
+  List.filled_by(count, _ => rng.weighted(weights) else panic("some face has a weight"))
+}
+
+// Inputs with the same counts are equally likely to come from any independent source.
+pub fn symbol_counts(input: [Int]) -> List<Int> { input.sorted() }
+
+// Decides whether outputs of one length are exactly equally likely for every bias. They are if,
+// within each class of equally likely inputs, each output of that length comes from as many inputs
+// as any other does. Some input also has to give a bit, since silence is always fair.
+pub fn is_fair(
+  inputs: [List<Int>],
+  class_of: fn([Int]) -> List<Int>,
+  output_of: fn([Int]) -> List<Bool>,
+) -> Bool {
+  var groups = Map<(List<Int>, Int), Map<List<Bool>, Int>>()
+  for input in inputs {
+    output = output_of(input)
+    groups.get_or_insert((class_of(input), output.size), Map()).increment(output)
+  }
+
+  groups.any(((_, length), _) => length > 0) and groups.all(((_, length), outputs) => {
+    outputs.size == 1 << length and Set.of(outputs.values()).size == 1
+  })
+}
+
+test "is_fair refuses raw rolls and silence, and accepts von Neumann's pairs" {
+  pairs = all_inputs(2, 2)
+  expect not is_fair(pairs, symbol_counts, pair => [pair[0] == 1])
+  expect not is_fair(pairs, symbol_counts, _ => [])
+  expect is_fair(pairs, symbol_counts, pair => if pair[0] == pair[1] { [] } else { [pair[0] == 1] })
+}

@@ -1,0 +1,67 @@
+// Elias's method. Independent symbols are as likely to come in one order as in any other, whatever
+// their bias, so a block's rank among its own rearrangements is a perfectly fair die roll.
+
+import big { Nat }
+
+// Where a block stands among its distinct rearrangements, which are ranked from 0 by their last
+// symbol, then by the one before it, and so on.
+data Standing { rank: Nat, arrangements: Nat }
+
+// Appends the fair bits that the order of some independent symbols holds.
+pub fn extract(symbols: [Int], edit bits: List<Bool>) { spell(standing_of(symbols), edit bits) }
+
+fn standing_of(symbols: [Int]) -> Standing {
+  // Long arithmetic is slow, so symbols are gathered in a Stretch until a word can't hold them.
+  var orders = Orders.new(), stretch = Stretch {}, seen = List<Int>()
+  for symbol in symbols {
+    smaller = seen.partition_point(other => other < symbol)
+    equal = seen.partition_point(other => other <= symbol) - smaller + 1
+    seen.insert(smaller + equal - 1, symbol)
+
+    if stretch.all.checked_mul(seen.size) is none {
+      orders.extend(stretch)
+      stretch = Stretch {}
+    }
+
+    stretch.before = stretch.before * equal + stretch.all * smaller
+    stretch.alike *= equal
+    stretch.all *= seen.size
+  }
+
+  orders.extend(stretch)
+  Standing { rank: orders.distinct(orders.before), arrangements: orders.distinct(orders.all) }
+}
+
+// Counts the orders that some symbols could come in if equal ones could be told apart: all of them,
+// those that look like the order that they did come in, and those that rank before it. Counting
+// this way leaves all division to the end.
+type Orders { all: Nat, alike: Nat, before: Nat }
+
+// What a few more symbols do to each count in Orders.
+type Stretch { all: Int = 1, alike: Int = 1, before: Int = 0 }
+
+fn Orders.new() -> Orders { Orders { all: nat(1), alike: nat(1), before: nat(0) } }
+
+fn Orders.extend(edit self, stretch: Stretch) {
+  @before = @before.mul(nat(stretch.alike)).add(@all.mul(nat(stretch.before)))
+  @alike = @alike.mul(nat(stretch.alike))
+  @all = @all.mul(nat(stretch.all))
+}
+
+// How many different arrangements some of the orders make.
+fn Orders.distinct(self, count: Nat) -> Nat {
+  division = count.div_rem(@alike) else panic("an order always looks like itself")
+  division.quotient
+}
+
+fn nat(n: Int) -> Nat { Nat.from_u64(u64(n)) }
+
+// Turns a rank into bits. The ranks are dealt into groups whose sizes are the powers of two that
+// add up to the number of arrangements, largest first, and the bits are the rank's place in its
+// group. That group is the one for the highest bit in which the two numbers differ.
+fn spell(standing: Standing, edit bits: List<Bool>) {
+  Standing { rank, arrangements } = standing
+  var width = arrangements.bit_length() - 1
+  while rank.has_bit(width) == arrangements.has_bit(width) { width -= 1 }
+  for at in reverse 0..width { bits.push(rank.has_bit(at)) }
+}
