@@ -1,0 +1,47 @@
+// Peres's method. It pairs up coin flips as von Neumann did, and then pairs up what that wasted.
+
+// Appends the fair bits that the order of some independent symbols holds.
+//
+// A die is treated as a tree of coins. Whether a symbol is in the upper half of the range is one
+// coin, and each half is a smaller die. The range doesn't depend on the symbols' order, so neither
+// does the tree. Halving the range also limits the recursion to 64 levels.
+pub fn extract(symbols: [Int], edit bits: List<Bool>) {
+  lowest = symbols.min() else return
+  highest = symbols.max() else return
+  if lowest == highest { return }
+
+  middle = Int((i128(lowest) + highest) >> 1)
+  var flips = symbols.map(symbol => symbol > middle)
+  var scratch = List.filled(flips.size / 2, false)
+  pair_up(edit flips, edit scratch, edit bits)
+
+  extract(symbols.filter(symbol => symbol <= middle), edit bits)
+  extract(symbols.filter(symbol => symbol > middle), edit bits)
+}
+
+// Each unequal pair gives its first flip as a bit. That leaves two shorter runs of independent
+// flips to treat in the same way: whether each pair was unequal, and what each equal pair showed.
+// They overwrite `flips`.
+fn pair_up(edit flips: [Bool], edit scratch: [Bool], edit bits: List<Bool>) {
+  require scratch.size >= flips.size / 2
+
+  pairs = flips.size / 2
+  var doubles = 0
+  for at in 0..pairs {
+    first = flips[2 * at]
+    is_unequal = first != flips[2 * at + 1]
+    flips[at] = is_unequal
+    if is_unequal {
+      bits.push(first)
+    } else {
+      scratch[doubles] = first
+      doubles += 1
+    }
+  }
+
+  flips[pairs..pairs + doubles].copy_from(scratch[..doubles])
+  if pairs >= 2 { pair_up(edit flips[..pairs], edit scratch, edit bits) }
+  if doubles >= 2 {
+    pair_up(edit flips[pairs..pairs + doubles], edit scratch, edit bits)
+  }
+}
