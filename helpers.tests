@@ -22,6 +22,13 @@ pub fn rolls(seed: Int, weights: [F64], count: Size) -> List<Int> {
 // Inputs with the same counts are equally likely to come from any independent source.
 pub fn symbol_counts(input: [Int]) -> List<Int> { input.sorted() }
 
+// Inputs with the same first symbol and the same steps are equally likely to come from any Markov
+// source. This is for dice of up to ten faces.
+pub fn step_counts(input: [Int]) -> List<Int> {
+  steps = List.filled_by(input.size - 1, at => 10 * input[at] + input[at + 1])
+  steps.sorted() + [input[0]]
+}
+
 // Decides whether outputs of one length are exactly equally likely for every bias. They are if,
 // within each class of equally likely inputs, each output of that length comes from as many inputs
 // as any other does. Some input also has to give a bit, since silence is always fair.
