@@ -7,9 +7,16 @@
 pub module
 
 import ./blocks
+import ./health { Monitor }
+
+pub type Percent = health.Percent
+
+pub type Length = health.Length
 
 pub type Dependence = blocks.Dependence
 pub type Method = blocks.Method
+pub type Limits = health.Limits
+pub type Warning = health.Warning
 
 // One symbol has no order to draw on.
 pub type BlockSize = Int where it >= 2
@@ -19,6 +26,7 @@ pub data Options {
   // Larger blocks give more bits for each symbol, but give them later. A block should be many times
   // the number of faces, or for a Markov source many times its square.
   block_size: BlockSize = 256,
+  limits: Limits = Limits {},
 }
 
 // What has become of the symbols so far.
@@ -26,6 +34,7 @@ pub data Yield {
   fed: Size = 0,
   used: Size = 0,  // Their bits, if they had any, have been given out.
   waiting: Size = 0,
+  discarded: Size = 0,  // They were lost to a halt or a reset.
   bits: Size = 0,
 }
 
@@ -34,35 +43,68 @@ pub fn Yield.bits_per_symbol(self) -> F64? {
   if @used == 0 { none } else { F64(@bits) / F64(@used) }
 }
 
+// A health check tripped, when `after` symbols had been fed in.
+pub data Halted { cause: Warning, after: Size }
+
+Halted is Shown {
+  fn text(self) -> Text { "output halted after {@after} symbols: {@cause}" }
+}
+
 // Turns a stream of symbols into bits, a block at a time.
 pub type Extractor {
   dependence: Dependence,
   options: Options,
+  monitor: Monitor,
   block: List<Int> = [],
+  pub readonly halted: Halted? = none,
   pub readonly yield: Yield = Yield {},
 }
 
 pub fn Extractor.new(dependence: Dependence, options: Options = Options {}) -> Extractor {
-  Extractor { dependence, options }
+  Extractor { dependence, options, monitor: Monitor(options.limits) }
 }
 
-// Feeds in the next symbols, and appends the bits that are ready.
-pub fn Extractor.push(edit self, symbols: [Int], edit bits: List<Bool>) {
+// Feeds in the next symbols, and appends the bits that are ready. If a check trips partway, the
+// bits that were ready before then are still appended, and the remaining symbols are discarded.
+pub fn Extractor.push(edit self, symbols: [Int], edit bits: List<Bool>) fails Halted {
   for symbol in symbols { @feed(symbol, edit bits) }
+  if @halted is some(halted) { fail halted }
 }
 
 // Ends the input, and appends the bits of the symbols that were waiting. What's pushed next starts
 // a new block. Choose when to finish without looking at the symbols, or the choice biases the bits.
-pub fn Extractor.finish(edit self, edit bits: List<Bool>) { @end_block(edit bits) }
+pub fn Extractor.finish(edit self, edit bits: List<Bool>) fails Halted {
+  if @halted is none { @end_block(edit bits) }
+  if @halted is some(halted) { fail halted }
+}
+
+// Lifts a halt, discards the symbols that were waiting and starts the health checks afresh. The
+// yield figures carry on.
+pub fn Extractor.reset(edit self) {
+  @discard_waiting()
+  @monitor = Monitor(@options.limits)
+  @halted = none
+}
 
 fn Extractor.feed(edit self, symbol: Int, edit bits: List<Bool>) {
   @yield.fed += 1
+  if @halted is not none {
+    @yield.discarded += 1
+    return
+  }
+
   @yield.waiting += 1
   @block.push(symbol)
   if @block.size == @options.block_size { @end_block(edit bits) }
 }
 
 fn Extractor.end_block(edit self, edit bits: List<Bool>) {
+  if @monitor.check(@block) is some(cause) {
+    @halted = Halted { cause, after: @yield.fed }
+    @discard_waiting()
+    return
+  }
+
   found = blocks.bits_of(@block, @dependence, @options.method)
   bits.extend(found)
   @yield.bits += found.size
@@ -71,14 +113,17 @@ fn Extractor.end_block(edit self, edit bits: List<Bool>) {
   @block.clear()
 }
 
+fn Extractor.discard_waiting(edit self) {
+  @yield.discarded += @yield.waiting
+  @yield.waiting = 0
+  @block.clear()
+}
+
 pub data Extraction { bits: List<Bool>, yield: Yield }
 
-// Extracts the bits of a whole input at once.
-pub fn extract(
-  symbols: [Int],
-  dependence: Dependence,
-  options: Options = Options {},
-) -> Extraction {
+// Extracts the bits of a whole input at once. It gives none if a check trips.
+pub fn extract(symbols: [Int], dependence: Dependence, options: Options = Options {}) -> Extraction
+    fails Halted {
   var extractor = Extractor(dependence, options), bits = List<Bool>()
   extractor.push(symbols, edit bits)
   extractor.finish(edit bits)

@@ -28,36 +28,48 @@ fn class_of(input: [Int], dependence: Dependence) -> List<Int> {
   }
 }
 
-test "a stream of several blocks is fair" {
+data Outcome { bits: List<Bool>, yield: Yield, halted: Halted? }
+
+// Pushes every chunk and finishes, whether or not a check trips.
+fn outcome(chunks: [List<Int>], dependence: Dependence, options: Options) -> Outcome {
+  var extractor = Extractor(dependence, options), bits = List<Bool>()
+  for chunk in chunks {
+    extractor.push(chunk, edit bits) catch _ {}
+  }
+
+  extractor.finish(edit bits) catch _ {}
+  Outcome { bits, yield: extractor.yield, halted: extractor.halted }
+}
+
+// Limits that a few symbols can trip.
+const short_runs = Limits { halt_run: 4 }
+const small_windows = Limits { halt_percent: 70, window: 5 }
+
+test "a stream of several blocks is fair, even if checks trip" {
   dependence = each(Dependence.all)
-  (faces, length, block_size) = each((2, 11, 4), (3, 8, 4))
-  options = Options { method: each(Method.all), block_size }
+  (faces, length) = each((2, 11), (3, 8))
+  limits = each(Limits.off(), short_runs, small_windows)
+  options = Options { method: each(Method.all), block_size: 4, limits }
   expect is_fair(
     all_inputs(faces, length),
     input => class_of(input, dependence),
-    input => extract(input, dependence, options).bits,
+    input => outcome([input], dependence, options).bits,
   )
 }
 
 type Face = Int where 0 <= it <= 2
 type SmallBlock = Int where 2 <= it <= 9
 
-test "chunks don't change the output" (
-  chunks: List<List<Face>>,
+test "chunks don't change the outcome" (
+  faces: List<List<Face>>,
   dependence: Dependence,
   method: Method,
   block_size: SmallBlock,
 ) {
-  options = Options { method, block_size }
-  var chunked = Extractor(dependence, options), bits = List<Bool>(), whole = List<Int>()
-  for chunk in chunks {
-    symbols = chunk.map(face => Int(face))
-    chunked.push(symbols, edit bits)
-    whole.extend(symbols)
-  }
-
-  chunked.finish(edit bits)
-  expect Extraction { bits, yield: chunked.yield } == extract(whole, dependence, options)
+  options = Options { method, block_size, limits: each(Limits.off(), short_runs, small_windows) }
+  chunks = faces.map(chunk => chunk.map(face => Int(face)))
+  whole = chunks.flat_map(chunk => chunk)
+  expect outcome(chunks, dependence, options) == outcome([whole], dependence, options)
 }
 
 test "a constant source gives no bits" (
@@ -66,7 +78,36 @@ test "a constant source gives no bits" (
   dependence: Dependence,
   options: Options,
 ) {
-  expect extract(List.filled(count, symbol), dependence, options).bits.is_empty()
+  expect outcome([List.filled(count, symbol)], dependence, options).bits.is_empty()
+}
+
+test "a tripped check halts output until it's reset" {
+  options = Options { block_size: 4, limits: short_runs }
+  var extractor = Extractor(:independent, options), bits = List<Bool>()
+  halted = Halted { cause: :stuck(1, 4), after: 8 }
+
+  expect extractor.push(digits("011011110110"), edit bits) fails Halted { after: 8, .. }
+  expect extractor.push(digits("1001"), edit bits) fails Halted { after: 8, .. }
+  expect extractor.finish(edit bits) fails Halted { after: 8, .. }
+  expect extractor.halted == halted and spelled(bits) == "10"
+  expect "{halted}" == "output halted after 8 symbols: the source showed 1 for 4 symbols in a row"
+
+  extractor.reset()
+  extractor.push(digits("1001"), edit bits)
+  extractor.finish(edit bits)
+  expect spelled(bits) == "1011"
+  expect extractor.yield == Yield { fed: 20, used: 8, discarded: 12, bits: 4 }
+}
+
+test "the usual limits catch a dead source and a very lopsided one" {
+  dependence = each(Dependence.all)
+  expect extract(List.filled(64, 6), dependence) fails Halted { cause: :stuck(6, 64), after: 64 }
+  expect extract(rolls(1, [99.0, 1.0], 200), dependence) fails Halted {
+    cause: :lopsided(0, _, 200),
+    ..,
+  }
+
+  expect extract(rolls(1, [80.0, 20.0], 20_000), dependence) succeeds
 }
 
 test "a loaded die gives most of its entropy, and no more" {
