@@ -51,11 +51,15 @@ Halted is Shown {
 }
 
 // Turns a stream of symbols into bits, a block at a time.
+//
+// A source can die partway through a block, and the health checks only see that in the blocks that
+// follow. So a block's bits are held back until a later block shows that the source is still alive.
 pub type Extractor {
   dependence: Dependence,
   options: Options,
   monitor: Monitor,
   block: List<Int> = [],
+  held: List<Bool> = [],
   pub readonly halted: Halted? = none,
   pub readonly yield: Yield = Yield {},
 }
@@ -76,6 +80,7 @@ pub fn Extractor.push(edit self, symbols: [Int], edit bits: List<Bool>) fails Ha
 pub fn Extractor.finish(edit self, edit bits: List<Bool>) fails Halted {
   if @halted is none { @end_block(edit bits) }
   if @halted is some(halted) { fail halted }
+  @release(@yield.waiting, edit bits)
 }
 
 // Lifts a halt, discards the symbols that were waiting and starts the health checks afresh. The
@@ -105,18 +110,29 @@ fn Extractor.end_block(edit self, edit bits: List<Bool>) {
     return
   }
 
-  found = blocks.bits_of(@block, @dependence, @options.method)
-  bits.extend(found)
-  @yield.bits += found.size
-  @yield.used += @block.size
-  @yield.waiting = 0
+  // A block of one symbol has no bits, and is no sign of life.
+  if not health.is_constant(@block) {
+    @release(@yield.waiting - @block.size, edit bits)
+    @held = blocks.bits_of(@block, @dependence, @options.method)
+  }
+
   @block.clear()
+}
+
+// Gives out the held bits, which came from the first `symbols` of those that are waiting.
+fn Extractor.release(edit self, symbols: Size, edit bits: List<Bool>) {
+  bits.extend(@held)
+  @yield.bits += @held.size
+  @yield.used += symbols
+  @yield.waiting -= symbols
+  @held.clear()
 }
 
 fn Extractor.discard_waiting(edit self) {
   @yield.discarded += @yield.waiting
   @yield.waiting = 0
   @block.clear()
+  @held.clear()
 }
 
 pub data Extraction { bits: List<Bool>, yield: Yield }

@@ -13,7 +13,7 @@ test "the figures follow the symbols" {
   expect extractor.yield.bits_per_symbol() is none
 
   extractor.push(digits("0100101"), edit bits)
-  expect extractor.yield == Yield { fed: 10, used: 8, waiting: 2, bits: 4 }
+  expect extractor.yield == Yield { fed: 10, used: 4, waiting: 6, bits: 2 }
 
   extractor.finish(edit bits)
   expect spelled(bits) == "10111"
@@ -47,7 +47,7 @@ const small_windows = Limits { halt_percent: 70, window: 5 }
 
 test "a stream of several blocks is fair, even if checks trip" {
   dependence = each(Dependence.all)
-  (faces, length) = each((2, 11), (3, 8))
+  (faces, length) = each((2, 13), (3, 8))
   limits = each(Limits.off(), short_runs, small_windows)
   options = Options { method: each(Method.all), block_size: 4, limits }
   expect is_fair(
@@ -84,19 +84,46 @@ test "a constant source gives no bits" (
 test "a tripped check halts output until it's reset" {
   options = Options { block_size: 4, limits: short_runs }
   var extractor = Extractor(:independent, options), bits = List<Bool>()
-  halted = Halted { cause: :stuck(1, 4), after: 8 }
+  halted = Halted { cause: :stuck(1, 4), after: 12 }
 
-  expect extractor.push(digits("011011110110"), edit bits) fails Halted { after: 8, .. }
-  expect extractor.push(digits("1001"), edit bits) fails Halted { after: 8, .. }
-  expect extractor.finish(edit bits) fails Halted { after: 8, .. }
+  expect extractor.push(digits("0110010111110110"), edit bits) fails Halted { after: 12, .. }
+  expect extractor.push(digits("1001"), edit bits) fails Halted { after: 12, .. }
+  expect extractor.finish(edit bits) fails Halted { after: 12, .. }
   expect extractor.halted == halted and spelled(bits) == "10"
-  expect "{halted}" == "output halted after 8 symbols: the source showed 1 for 4 symbols in a row"
+  expect "{halted}" == "output halted after 12 symbols: the source showed 1 for 4 symbols in a row"
 
   extractor.reset()
   extractor.push(digits("1001"), edit bits)
   extractor.finish(edit bits)
   expect spelled(bits) == "1011"
-  expect extractor.yield == Yield { fed: 20, used: 8, discarded: 12, bits: 4 }
+  expect extractor.yield == Yield { fed: 24, used: 8, discarded: 16, bits: 4 }
+}
+
+test "a source that sticks for good gives no bits from the block in which it stuck" (
+  seed: Int,
+  lifetime: u8,
+  dependence: Dependence,
+  block_size: SmallBlock,
+) {
+  alive = rolls(seed, [1.0, 1.0, 1.0], lifetime)
+  options = Options { block_size }
+  found = outcome([alive, List.filled(64 + 2 * block_size, 7)], dependence, options)
+  expect found.halted is not none
+
+  sound_blocks = alive[..alive.size - alive.size % block_size]
+  expect found.yield.used <= sound_blocks.size
+  expect found.bits == extract(alive[..found.yield.used], dependence, options).bits
+}
+
+test "a reset forgets the symbols that were waiting, and what the checks had counted" {
+  options = Options { block_size: 2, limits: short_runs }
+  var extractor = Extractor(:independent, options), bits = List<Bool>()
+  extractor.push(digits("01110"), edit bits)
+  extractor.reset()
+  extractor.push(digits("1110"), edit bits)
+  extractor.finish(edit bits)
+  expect spelled(bits) == "0"
+  expect extractor.yield == Yield { fed: 9, used: 4, discarded: 5, bits: 1 }
 }
 
 test "the usual limits catch a dead source and a very lopsided one" {

@@ -28,6 +28,8 @@ Warning is Shown {
   }
 }
 
+pub fn is_constant(block: [Int]) -> Bool { block.all(symbol => symbol == block[0]) }
+
 pub type Monitor {
   limits: Limits,
 
@@ -52,7 +54,7 @@ pub fn Monitor.check(edit self, block: [Int]) -> Warning? {
 
 fn Monitor.check_run(edit self, block: [Int]) -> Warning? {
   first = try block.first()
-  if block.any(symbol => symbol != first) {
+  if not is_constant(block) {
     @run = 0
     return none
   }
