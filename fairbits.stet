@@ -83,6 +83,9 @@ pub fn Extractor.finish(edit self, edit bits: List<Bool>) fails Halted {
   @release(@yield.waiting, edit bits)
 }
 
+// The latest warning of each kind since the last reset. Warnings don't change the output.
+pub fn Extractor.warnings(self) -> List<Warning> { @monitor.warnings() }
+
 // Lifts a halt, discards the symbols that were waiting and starts the health checks afresh. The
 // yield figures carry on.
 pub fn Extractor.reset(edit self) {
@@ -99,6 +102,7 @@ fn Extractor.feed(edit self, symbol: Int, edit bits: List<Bool>) {
   }
 
   @yield.waiting += 1
+  @monitor.watch(symbol)
   @block.push(symbol)
   if @block.size == @options.block_size { @end_block(edit bits) }
 }
@@ -135,7 +139,7 @@ fn Extractor.discard_waiting(edit self) {
   @held.clear()
 }
 
-pub data Extraction { bits: List<Bool>, yield: Yield }
+pub data Extraction { bits: List<Bool>, yield: Yield, warnings: List<Warning> }
 
 // Extracts the bits of a whole input at once. It gives none if a check trips.
 pub fn extract(symbols: [Int], dependence: Dependence, options: Options = Options {}) -> Extraction
@@ -143,5 +147,19 @@ pub fn extract(symbols: [Int], dependence: Dependence, options: Options = Option
   var extractor = Extractor(dependence, options), bits = List<Bool>()
   extractor.push(symbols, edit bits)
   extractor.finish(edit bits)
-  Extraction { bits, yield: extractor.yield }
+  Extraction { bits, yield: extractor.yield, warnings: extractor.warnings() }
+}
+
+// Removes the bits that fill whole bytes, and returns those bytes with each one's first bit
+// highest. Up to seven bits stay behind for next time, since padding them would bias a byte.
+pub fn take_bytes(edit bits: List<Bool>) -> List<u8> {
+  bytes = List.filled_by(bits.size / 8, at => byte_of(bits[8 * at..8 * at + 8]))
+  bits.remove_range(0, 8 * bytes.size)
+  bytes
+}
+
+fn byte_of(bits: [Bool]) -> u8 {
+  var byte: u8 = 0
+  for at in 0..8 { byte |= u8(bits[at]) << (7 - at) }
+  byte
 }

@@ -28,7 +28,7 @@ fn class_of(input: [Int], dependence: Dependence) -> List<Int> {
   }
 }
 
-data Outcome { bits: List<Bool>, yield: Yield, halted: Halted? }
+data Outcome { bits: List<Bool>, yield: Yield, halted: Halted?, warnings: List<Warning> }
 
 // Pushes every chunk and finishes, whether or not a check trips.
 fn outcome(chunks: [List<Int>], dependence: Dependence, options: Options) -> Outcome {
@@ -38,17 +38,17 @@ fn outcome(chunks: [List<Int>], dependence: Dependence, options: Options) -> Out
   }
 
   extractor.finish(edit bits) catch _ {}
-  Outcome { bits, yield: extractor.yield, halted: extractor.halted }
+  Outcome { bits, yield: extractor.yield, halted: extractor.halted, warnings: extractor.warnings() }
 }
 
 // Limits that a few symbols can trip.
-const short_runs = Limits { halt_run: 4 }
+const short_runs = Limits { warn_run: 3, halt_run: 4 }
 const small_windows = Limits { halt_percent: 70, window: 5 }
 
 test "a stream of several blocks is fair, even if checks trip" {
   dependence = each(Dependence.all)
   (faces, length) = each((2, 13), (3, 8))
-  limits = each(Limits.off(), short_runs, small_windows)
+  limits = each(Limits.never_halt(), short_runs, small_windows)
   options = Options { method: each(Method.all), block_size: 4, limits }
   expect is_fair(
     all_inputs(faces, length),
@@ -66,7 +66,12 @@ test "chunks don't change the outcome" (
   method: Method,
   block_size: SmallBlock,
 ) {
-  options = Options { method, block_size, limits: each(Limits.off(), short_runs, small_windows) }
+  options = Options {
+    method,
+    block_size,
+    limits: each(Limits.never_halt(), short_runs, small_windows),
+  }
+
   chunks = faces.map(chunk => chunk.map(face => Int(face)))
   whole = chunks.flat_map(chunk => chunk)
   expect outcome(chunks, dependence, options) == outcome([whole], dependence, options)
@@ -126,6 +131,20 @@ test "a reset forgets the symbols that were waiting, and what the checks had cou
   expect extractor.yield == Yield { fed: 9, used: 4, discarded: 5, bits: 1 }
 }
 
+test "a run inside a block gets a warning, which leaves the bits alone and lasts until a reset" {
+  symbols = rolls(1, [1.0, 1.0, 1.0], 100) + List.filled(40, 5) + rolls(2, [1.0, 1.0, 1.0], 600)
+  warned = extract(symbols, :independent)
+  quiet = extract(symbols, :independent, Options { limits: Limits { warn_run: 41 } })
+  expect warned.warnings == [:stuck(5, 40)] and quiet.warnings.is_empty()
+  expect warned.bits == quiet.bits
+
+  var extractor = Extractor(:independent), bits = List<Bool>()
+  extractor.push(symbols[..140], edit bits)
+  expect extractor.warnings() == [:stuck(5, 40)]
+  extractor.reset()
+  expect extractor.warnings().is_empty()
+}
+
 test "the usual limits catch a dead source and a very lopsided one" {
   dependence = each(Dependence.all)
   expect extract(List.filled(64, 6), dependence) fails Halted { cause: :stuck(6, 64), after: 64 }
@@ -149,4 +168,10 @@ test "a loaded die gives most of its entropy, and no more" {
 
   rate = extract(symbols, dependence, Options { method }).yield.bits_per_symbol()
   expect rate is some(found) and least < found < 2.161
+}
+
+test "bytes are taken from the front, and never padded" {
+  var bits = digits("1000001011111111011").map(digit => digit == 1)
+  expect take_bytes(edit bits) == [0x82, 0xff] and spelled(bits) == "011"
+  expect take_bytes(edit bits).is_empty() and spelled(bits) == "011"
 }

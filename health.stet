@@ -5,23 +5,31 @@ pub type Percent = Int where 0 <= it <= 100
 
 // The bias is unknown, so these say how much of it still counts as a working source.
 pub data Limits {
+  // There's a warning once this many symbols in a row are the same, or alternate between two.
+  warn_run: Length = 32,
   // Output halts once whole blocks have shown one symbol at least this many times in a row.
   halt_run: Length = 64,
-  // Output halts if one symbol makes up more than this much of a window.
+
+  // There's a warning, or output halts, if one symbol makes up more than this much of a window.
+  warn_percent: Percent = 75,
   halt_percent: Percent = 95,
   // A window is the fewest whole blocks that have at least this many symbols.
   window: Length = 100,
 }
 
-// Limits that no source reaches.
-pub fn Limits.off() -> Limits { Limits { halt_run: Int.max_value(), halt_percent: 100 } }
+// Limits that never halt the output, though they still warn.
+pub fn Limits.never_halt() -> Limits { Limits { halt_run: Int.max_value(), halt_percent: 100 } }
 
-pub type Warning = stuck(symbol: Int, run: Size) | lopsided(symbol: Int, count: Size, window: Size)
+pub type Warning =
+  | stuck(symbol: Int, run: Size)
+  | alternating(low: Int, high: Int, run: Size)
+  | lopsided(symbol: Int, count: Size, window: Size)
 
 Warning is Shown {
   fn text(self) -> Text {
     match self {
       :stuck(symbol, run) => "the source showed {symbol} for {run} symbols in a row"
+      :alternating(low, high, run) => "the source alternated {low} and {high} for {run} symbols"
       :lopsided(symbol, count, window) =>
         "the source showed {symbol} for {count} of {window} symbols"
     }
@@ -40,9 +48,45 @@ pub type Monitor {
   // The window so far.
   counts: Map<Int, Int> = Map(),
   counted: Size = 0,
+
+  streaks: Streaks = Streaks {},
+  stuck: Warning? = none,
+  alternating: Warning? = none,
+  lopsided: Warning? = none,
 }
 
+// The last two symbols, and how many of the latest have been the same or have alternated.
+type Streaks { last: Int? = none, before_last: Int? = none, same: Size = 0, alternating: Size = 0 }
+
 pub fn Monitor.new(limits: Limits) -> Monitor { Monitor { limits } }
+
+// The latest warning of each kind.
+pub fn Monitor.warnings(self) -> List<Warning> {
+  [@stuck, @alternating, @lopsided].filter_map(warning => warning)
+}
+
+// Takes in the next symbol. What this notices depends on order, so it can only warn.
+pub fn Monitor.watch(edit self, symbol: Int) {
+  @streaks.add(symbol)
+  if @streaks.same >= @limits.warn_run { @stuck = :stuck(symbol, @streaks.same) }
+  if @streaks.alternating >= @limits.warn_run and @streaks.before_last is some(other) {
+    @alternating = :alternating(min(symbol, other), max(symbol, other), @streaks.alternating)
+  }
+}
+
+fn Streaks.add(edit self, symbol: Int) {
+  @same = if symbol == @last { @same + 1 } else { 1 }
+  @alternating = if @last is none or symbol == @last {
+    1
+  } else if symbol == @before_last {
+    @alternating + 1
+  } else {
+    2
+  }
+
+  @before_last = @last
+  @last = symbol
+}
 
 // Takes in the next block, and returns a reason to halt if there is one.
 //
@@ -73,6 +117,7 @@ fn Monitor.check_window(edit self, block: [Int]) -> Warning? {
   counts = @counts.entry_list()
   @counts.clear()
   commonest = counts.max_by(entry => entry.value) else panic("a full window has symbols")
-  if commonest.value * 100 <= window * @limits.halt_percent { return none }
-  :lopsided(commonest.key, commonest.value, window)
+  warning = Warning.lopsided(commonest.key, commonest.value, window)
+  if commonest.value * 100 > window * @limits.warn_percent { @lopsided = warning }
+  if commonest.value * 100 > window * @limits.halt_percent { warning } else { none }
 }

@@ -32,11 +32,32 @@ test "a window halts when one symbol has more than its share" {
   expect first_halt("12341234 55555551", limits) == :lopsided(5, 7, 8)
 }
 
-test "nothing halts when the limits are off" {
-  expect first_halt("7".repeat(1000), Limits.off()) is none
+test "halting can be turned off" {
+  expect first_halt("7".repeat(1000), Limits.never_halt()) is none
+}
+
+fn warnings_after(block: Str, limits: Limits = Limits { warn_run: 4, window: 8 }) -> List<Warning> {
+  var monitor = Monitor(limits)
+  for symbol in digits(block) { monitor.watch(symbol) }
+  _ = monitor.check(digits(block))
+  monitor.warnings()
+}
+
+test "a streak gets a warning once it's long enough" {
+  expect warnings_after(each("", "000", "010", "1222122", "1211211221", "123123123")).is_empty()
+  expect warnings_after("0000") == [:stuck(0, 4)]
+  expect warnings_after("1222221") == [:stuck(2, 5)]
+  expect warnings_after("3552522") == [:alternating(2, 5, 4)]
+  expect warnings_after("4444101013333") == [:stuck(3, 4), :alternating(0, 1, 5)]
+}
+
+test "a lopsided window gets a warning before it would halt" {
+  expect warnings_after("55155515").is_empty()
+  expect warnings_after("555155515") == [:lopsided(5, 7, 9)]
 }
 
 test "a warning says what was seen" {
+  expect "{Warning.alternating(0, 1, 32)}" == "the source alternated 0 and 1 for 32 symbols"
   expect "{Warning.stuck(3, 64)}" == "the source showed 3 for 64 symbols in a row"
   expect "{Warning.lopsided(1, 99, 100)}" == "the source showed 1 for 99 of 100 symbols"
 }

@@ -4,8 +4,11 @@
 //
 // A die is treated as a tree of coins. Whether a symbol is in the upper half of the range is one
 // coin, and each half is a smaller die. The range doesn't depend on the symbols' order, so neither
-// does the tree. Halving the range also limits the recursion to 64 levels.
+// does the tree.
 pub fn extract(symbols: [Int], edit bits: List<Bool>) {
+  claim terminates
+  decreases symbols.size
+
   lowest = symbols.min() else return
   highest = symbols.max() else return
   if lowest == highest { return }
@@ -15,6 +18,7 @@ pub fn extract(symbols: [Int], edit bits: List<Bool>) {
   var scratch = List.filled(flips.size / 2, false)
   pair_up(edit flips, edit scratch, edit bits)
 
+  // allow(deep-input): each level halves the range, so there are at most 64.
   extract(symbols.filter(symbol => symbol <= middle), edit bits)
   extract(symbols.filter(symbol => symbol > middle), edit bits)
 }
@@ -24,6 +28,8 @@ pub fn extract(symbols: [Int], edit bits: List<Bool>) {
 // They overwrite `flips`.
 fn pair_up(edit flips: [Bool], edit scratch: [Bool], edit bits: List<Bool>) {
   require scratch.size >= flips.size / 2
+  claim terminates
+  decreases flips.size
 
   pairs = flips.size / 2
   var doubles = 0
