@@ -63,14 +63,35 @@ pub type Extractor {
   pub readonly halted: Halted? = none,
   pub readonly yield: Yield = Yield {},
 }
+  // Every symbol is accounted for.
+  claim @yield.fed == @yield.used + @yield.waiting + @yield.discarded
+  claim @block.size <= @yield.waiting
+
+  // Nothing but a reset lifts a halt, and no bits are given out until then.
+  claim every pub method except [reset] {
+    if old @halted is not none { @halted == old @halted and @yield.bits == old @yield.bits }
+  }
 
 pub fn Extractor.new(dependence: Dependence, options: Options = Options {}) -> Extractor {
+  claim result.halted is none and result.yield == Yield {}
+  claim every symbol: Int { result.holds_only(symbol) }
+
   Extractor { dependence, options, monitor: Monitor(options.limits) }
 }
 
 // Feeds in the next symbols, and appends the bits that are ready. If a check trips partway, the
 // bits that were ready before then are still appended, and the remaining symbols are discarded.
 pub fn Extractor.push(edit self, symbols: [Int], edit bits: List<Bool>) fails Halted {
+  claim fails == (@halted is not none)
+  claim if old @halted is not none { bits == old bits }
+  claim @yield.fed == old @yield.fed + symbols.size
+  claim was_appended(old bits, bits, @yield.bits - old @yield.bits)
+  claim every constant: Int {
+    if (old self).holds_only(constant) and symbols.all(symbol => symbol == constant) {
+      @holds_only(constant) and bits == old bits
+    }
+  }
+
   for symbol in symbols { @feed(symbol, edit bits) }
   if @halted is some(halted) { fail halted }
 }
@@ -78,9 +99,17 @@ pub fn Extractor.push(edit self, symbols: [Int], edit bits: List<Bool>) fails Ha
 // Ends the input, and appends the bits of the symbols that were waiting. What's pushed next starts
 // a new block. Choose when to finish without looking at the symbols, or the choice biases the bits.
 pub fn Extractor.finish(edit self, edit bits: List<Bool>) fails Halted {
+  claim fails == (@halted is not none)
+  claim if fails { bits == old bits } else { @yield.waiting == 0 }
+  claim @yield.fed == old @yield.fed
+  claim was_appended(old bits, bits, @yield.bits - old @yield.bits)
+  claim every constant: Int {
+    if (old self).holds_only(constant) { @holds_only(constant) and bits == old bits }
+  }
+
   if @halted is none { @end_block(edit bits) }
   if @halted is some(halted) { fail halted }
-  @release(@yield.waiting, edit bits)
+  @release(edit bits)
 }
 
 // The latest warning of each kind since the last reset. Warnings don't change the output.
@@ -89,6 +118,11 @@ pub fn Extractor.warnings(self) -> List<Warning> { @monitor.warnings() }
 // Lifts a halt, discards the symbols that were waiting and starts the health checks afresh. The
 // yield figures carry on.
 pub fn Extractor.reset(edit self) {
+  claim @halted is none and @warnings().is_empty()
+  claim @yield
+    == Yield { ..old @yield, waiting: 0, discarded: old @yield.discarded + old @yield.waiting }
+  claim every symbol: Int { @holds_only(symbol) }
+
   @discard_waiting()
   @monitor = Monitor(@options.limits)
   @halted = none
@@ -116,19 +150,19 @@ fn Extractor.end_block(edit self, edit bits: List<Bool>) {
 
   // A block of one symbol has no bits, and is no sign of life.
   if not health.is_constant(@block) {
-    @release(@yield.waiting - @block.size, edit bits)
+    @release(edit bits)
     @held = blocks.bits_of(@block, @dependence, @options.method)
   }
 
   @block.clear()
 }
 
-// Gives out the held bits, which came from the first `symbols` of those that are waiting.
-fn Extractor.release(edit self, symbols: Size, edit bits: List<Bool>) {
+// Gives out the held bits, which came from the symbols that are waiting ahead of this block.
+fn Extractor.release(edit self, edit bits: List<Bool>) {
   bits.extend(@held)
   @yield.bits += @held.size
-  @yield.used += symbols
-  @yield.waiting -= symbols
+  @yield.used += @yield.waiting - @block.size
+  @yield.waiting = @block.size
   @held.clear()
 }
 
@@ -162,4 +196,16 @@ fn byte_of(bits: [Bool]) -> u8 {
   var byte: u8 = 0
   for at in 0..8 { byte |= u8(bits[at]) << (7 - at) }
   byte
+}
+
+// The claims above are written in terms of these definitions, which are never compiled.
+
+// Whether all that's waiting came from a source that only shows `constant`.
+pub spec fn Extractor.holds_only(self, constant: Int) -> Bool {
+  @held.size == 0 and every symbol in @block { symbol == constant }
+}
+
+// Whether `after` is `before` with `count` more bits at its end.
+pub spec fn was_appended(before: [Bool], after: [Bool], count: Int) -> Bool {
+  before.is_prefix_of(after) and after.size == before.size + count
 }
