@@ -66,6 +66,7 @@ pub type Extractor {
   // Every symbol is accounted for.
   claim @yield.fed == @yield.used + @yield.waiting + @yield.discarded
   claim @block.size <= @yield.waiting
+  claim if @halted is not none { @yield.waiting == 0 }
 
   // Nothing but a reset lifts a halt, and no bits are given out until then.
   claim every pub method except [reset] {
@@ -92,7 +93,26 @@ pub fn Extractor.push(edit self, symbols: [Int], edit bits: List<Bool>) fails Ha
     }
   }
 
-  for symbol in symbols { @feed(symbol, edit bits) }
+  // Nothing is released from the block in which the source stuck, or from any after it.
+  claim if symbols.all(symbol => symbol == symbols[0]) {
+    @yield.used <= old @yield.fed - old @block.size
+  }
+
+  // A push does nothing but feed its symbols one at a time. proved.stet builds on this.
+  spec start = Stream { extractor: old self, bits: old bits }
+  claim identical(after_all(start, symbols), some(Stream { extractor: self, bits }))
+
+  for at, symbol in symbols {
+    invariant identical(after_all(start, symbols[..at]), some(Stream { extractor: self, bits }))
+    invariant if symbols.all(each => each == symbols[0]) {
+      @yield.used <= old @yield.fed - old @block.size
+        and (@yield.fed - @block.size == old @yield.fed - old @block.size
+          or @block.all(each => each == symbols[0]))
+    }
+
+    @feed(symbol, edit bits)
+  }
+
   if @halted is some(halted) { fail halted }
 }
 
@@ -129,6 +149,11 @@ pub fn Extractor.reset(edit self) {
 }
 
 fn Extractor.feed(edit self, symbol: Int, edit bits: List<Bool>) {
+  claim identical(
+    after_one(Stream { extractor: old self, bits: old bits }, symbol),
+    some(Stream { extractor: self, bits }),
+  )
+
   @yield.fed += 1
   if @halted is not none {
     @yield.discarded += 1
@@ -143,8 +168,8 @@ fn Extractor.feed(edit self, symbol: Int, edit bits: List<Bool>) {
 
 fn Extractor.end_block(edit self, edit bits: List<Bool>) {
   if @monitor.check(@block) is some(cause) {
-    @halted = Halted { cause, after: @yield.fed }
     @discard_waiting()
+    @halted = Halted { cause, after: @yield.fed }
     return
   }
 
@@ -208,4 +233,18 @@ pub spec fn Extractor.holds_only(self, constant: Int) -> Bool {
 // Whether `after` is `before` with `count` more bits at its end.
 pub spec fn was_appended(before: [Bool], after: [Bool], count: Int) -> Bool {
   before.is_prefix_of(after) and after.size == before.size + count
+}
+
+// An extractor, and the bits that it has given out.
+internal data Stream { extractor: Extractor, bits: List<Bool> }
+
+fn after_one(stream: Stream, symbol: Int) -> Stream? {
+  var after = copy stream
+  after.extractor.feed(symbol, edit after.bits)
+  after
+}
+
+internal spec fn after_all(stream: Stream, symbols: [Int]) -> Stream? {
+  last = symbols.last() else return stream
+  after_one(try after_all(stream, symbols[..symbols.size - 1]), last)
 }

@@ -1,0 +1,31 @@
+// Laws about several calls. This file is only here for its proofs, and users can't import it.
+
+import ./fairbits { Stream, after_all }
+
+// Pushing symbols in any chunks leaves the same bits and the same extractor, with its figures,
+// warnings and halt, as pushing them all at once.
+pub fn push_both_ways(start: Stream, chunks: [List<Int>]) -> (Stream, Stream) {
+  claim identical(result.0, result.1)
+
+  var chunked = copy start, symbols = List<Int>()
+  for at, chunk in chunks {
+    invariant symbols == chunks[..at].flat_map(each => each)
+    invariant identical(after_all(start, symbols), some(chunked))
+
+    proof feeding_joins(start, symbols, chunk)
+    chunked.extractor.push(chunk, edit chunked.bits) catch _ {}
+    symbols.extend(chunk)
+  }
+
+  var whole = copy start
+  whole.extractor.push(symbols, edit whole.bits) catch _ {}
+  (chunked, whole)
+}
+
+proof fn feeding_joins(start: Stream, first: [Int], second: [Int]) {
+  claim if after_all(start, first) is some(middle) {
+    identical(after_all(start, first + second), after_all(middle, second))
+  }
+
+  if second.size > 0 { feeding_joins(start, first, second[..second.size - 1]) }
+}
