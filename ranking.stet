@@ -1,6 +1,8 @@
 // Elias's method. Independent symbols are as likely to come in one order as in any other, whatever
 // their bias, so a block's rank among its own rearrangements is a perfectly fair die roll.
 
+part proofs/ranking
+
 import big { Nat }
 
 // Where a block stands among its distinct rearrangements, which are ranked from 0 by their last
@@ -8,14 +10,40 @@ import big { Nat }
 data Standing { rank: Nat, arrangements: Nat }
 
 // Appends the fair bits that the order of some independent symbols holds.
-pub fn extract(symbols: [Int], edit bits: List<Bool>) { spell(standing_of(symbols), edit bits) }
+pub fn extract(symbols: [Int], edit bits: List<Bool>) {
+  claim bits == old bits + ranked_bits(symbols)
+
+  bits.append(ranked_bits(symbols))
+}
+
+fn ranked_bits(symbols: [Int]) -> List<Bool> {
+  claim spells(result, rank_of(symbols), arrangements_of(symbols))
+
+  proof rank_is_in_range(symbols)
+  spell(standing_of(symbols))
+}
 
 fn standing_of(symbols: [Int]) -> Standing {
+  claim result.rank.value() == rank_of(symbols)
+  claim result.arrangements.value() == arrangements_of(symbols)
+
   // Long arithmetic is slow, so symbols are gathered in a Stretch until a word can't hold them.
   var orders = Orders.new(), stretch = Stretch {}, seen = List<Int>()
-  for symbol in symbols {
+  for at, symbol in symbols {
+    invariant seen.is_sorted() and is_permutation(seen, symbols[..at])
+    invariant stretch.all >= 1 and stretch.alike >= 1 and stretch.before >= 0
+    invariant orders.all.value() * stretch.all == all_orders(at)
+    invariant orders.alike.value() * stretch.alike == orders_alike(symbols[..at])
+    invariant orders.before.value() * stretch.alike + orders.all.value() * stretch.before
+      == orders_before(symbols[..at])
+
     smaller = seen.partition_point(other => other < symbol)
     equal = seen.partition_point(other => other <= symbol) - smaller + 1
+    prove smaller == count_below(symbols[..at], symbol)
+        and equal == symbols[..at].count_of(symbol) + 1 by {
+      sorted_counts(seen, symbols[..at], symbol, smaller, smaller + equal - 1)
+    }
+
     seen.insert(smaller + equal - 1, symbol)
 
     if stretch.all.checked_mul(seen.size) is none {
@@ -59,9 +87,37 @@ fn nat(n: Int) -> Nat { Nat.from_u64(u64(n)) }
 // Turns a rank into bits. The ranks are dealt into groups whose sizes are the powers of two that
 // add up to the number of arrangements, largest first, and the bits are the rank's place in its
 // group. That group is the one for the highest bit in which the two numbers differ.
-fn spell(standing: Standing, edit bits: List<Bool>) {
+fn spell(standing: Standing) -> List<Bool> {
+  proved require standing.rank.value() < standing.arrangements.value()
+  claim spells(result, standing.rank.value(), standing.arrangements.value())
+
   Standing { rank, arrangements } = standing
   var width = arrangements.bit_length() - 1
-  while rank.has_bit(width) == arrangements.has_bit(width) { width -= 1 }
-  for at in reverse 0..width { bits.push(rank.has_bit(at)) }
+  proof nothing_above(rank.value(), width + 1)
+  proof nothing_above(arrangements.value(), width + 1)
+  while rank.has_bit(width) == arrangements.has_bit(width) {
+    invariant width >= 0
+      and above(rank.value(), width + 1) == above(arrangements.value(), width + 1)
+    decreases width
+
+    proof halving(rank.value(), width)
+    proof halving(arrangements.value(), width)
+    width -= 1
+  }
+
+  proof halving(rank.value(), width)
+  proof halving(arrangements.value(), width)
+  proof above_keeps_order(rank.value(), arrangements.value(), width)
+  prove above(arrangements.value(), width) % 2 == 1
+    and above(rank.value(), width) == above(arrangements.value(), width) - 1
+  var bits = List<Bool>()
+  for at in reverse 0..width {
+    invariant bits.size == width - at
+    invariant followed_by(above(arrangements.value(), width) - 1, bits) == above(rank.value(), at)
+
+    proof halving(rank.value(), at)
+    bits.push(rank.has_bit(at))
+  }
+
+  bits
 }

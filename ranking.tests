@@ -80,15 +80,10 @@ test "a large rank is spelled as its place in its group" {
   group = Nat.from_u64(1).shl(64)
   arrangements = group.shl(66).add(group).add(nat(1))
 
-  var bits = List<Bool>()
-  spell(Standing { rank: nat(5), arrangements }, edit bits)
-  expect spelled(bits) == "0".repeat(127) + "101"
+  expect spelled(spell(Standing { rank: nat(5), arrangements })) == "0".repeat(127) + "101"
 
-  bits.clear()
-  spell(Standing { rank: group.shl(66).add(nat(6)), arrangements }, edit bits)
-  expect spelled(bits) == "0".repeat(61) + "110"
-
-  bits.clear()
-  spell(Standing { rank: group.shl(66).add(group), arrangements }, edit bits)
-  expect bits.is_empty()
+  second_group = group.shl(66)
+  expect spelled(spell(Standing { rank: second_group.add(nat(6)), arrangements }))
+    == "0".repeat(61) + "110"
+  expect spell(Standing { rank: second_group.add(group), arrangements }).is_empty()
 }
