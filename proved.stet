@@ -12,7 +12,6 @@ pub fn push_both_ways(start: Stream, chunks: [List<Int>]) -> (Stream, Stream) {
     invariant symbols == chunks[..at].flat_map(each => each)
     invariant identical(after_all(start, symbols), some(chunked))
 
-    proof feeding_joins(start, symbols, chunk)
     chunked.extractor.push(chunk, edit chunked.bits) catch _ {}
     symbols.extend(chunk)
   }
@@ -20,12 +19,4 @@ pub fn push_both_ways(start: Stream, chunks: [List<Int>]) -> (Stream, Stream) {
   var whole = copy start
   whole.extractor.push(symbols, edit whole.bits) catch _ {}
   (chunked, whole)
-}
-
-proof fn feeding_joins(start: Stream, first: [Int], second: [Int]) {
-  claim if after_all(start, first) is some(middle) {
-    identical(after_all(start, first + second), after_all(middle, second))
-  }
-
-  if second.size > 0 { feeding_joins(start, first, second[..second.size - 1]) }
 }

@@ -93,6 +93,8 @@ fn spell(standing: Standing) -> List<Bool> {
 
   Standing { rank, arrangements } = standing
   var width = arrangements.bit_length() - 1
+
+  // The two numbers agree above the top bit, since neither has any bits there.
   proof nothing_above(rank.value(), width + 1)
   proof nothing_above(arrangements.value(), width + 1)
   while rank.has_bit(width) == arrangements.has_bit(width) {
@@ -100,22 +102,14 @@ fn spell(standing: Standing) -> List<Bool> {
       and above(rank.value(), width + 1) == above(arrangements.value(), width + 1)
     decreases width
 
-    proof halving(rank.value(), width)
-    proof halving(arrangements.value(), width)
     width -= 1
   }
 
   proof halving(rank.value(), width)
-  proof halving(arrangements.value(), width)
-  proof above_keeps_order(rank.value(), arrangements.value(), width)
-  prove above(arrangements.value(), width) % 2 == 1
-    and above(rank.value(), width) == above(arrangements.value(), width) - 1
   var bits = List<Bool>()
   for at in reverse 0..width {
-    invariant bits.size == width - at
     invariant followed_by(above(arrangements.value(), width) - 1, bits) == above(rank.value(), at)
 
-    proof halving(rank.value(), at)
     bits.push(rank.has_bit(at))
   }
 

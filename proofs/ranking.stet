@@ -14,13 +14,8 @@ pub proof fn rearrangements_get_outputs_of_their_own(a: [Int], b: [Int]) {
     a == b
   }
 
-  permutation_size(a, b)
   alike_ignores_order(a, b)
-  if a != b {
-    orders_are_apart(a, b)
-    quotients_differ(orders_before(a), orders_before(b), orders_alike(a))
-    quotients_differ(orders_before(b), orders_before(a), orders_alike(a))
-  }
+  if a != b { orders_are_apart(a, b) }
 }
 
 // n! / (c1! c2! …)
@@ -79,16 +74,6 @@ proof fn nothing_above(n: Int, count: Int) {
   claim if n < big.power(2, count) { above(n, count) == 0 }
 }
 
-proof fn above_keeps_order(a: Int, b: Int, count: Int) {
-  require 0 <= a <= b
-  claim above(a, count) <= above(b, count)
-}
-
-proof fn quotients_differ(a: Int, b: Int, divisor: Int) {
-  require a >= 0, divisor >= 1
-  claim if a + divisor <= b { a / divisor < b / divisor }
-}
-
 proof fn sorted_counts(seen: [Int], symbols: [Int], symbol: Int, from: Int, to: Int) {
   require is_permutation(seen, symbols), 0 <= from <= to <= seen.size
   require every i, other in seen {
@@ -131,10 +116,8 @@ proof fn orders_end_alike(symbols: [Int]) {
     rest = symbols[..symbols.size - 1]
     orders_end_alike(rest)
     below_grows(symbols, last, last)
-    prove symbols == rest + [last]
     prove count_below(symbols, last) == count_below(rest, last)
     prove symbols.count_of(last) == rest.count_of(last) + 1
-    scaled(orders_before(rest) + orders_alike(rest), all_orders(rest.size), rest.count_of(last) + 1)
     scaled(count_below(symbols, last) + symbols.count_of(last), symbols.size, all_orders(rest.size))
   }
 }
@@ -148,7 +131,6 @@ proof fn rank_is_in_range(symbols: [Int]) {
   claim 0 <= rank_of(symbols) < arrangements_of(symbols)
 
   orders_end_alike(symbols)
-  quotients_differ(orders_before(symbols), all_orders(symbols.size), orders_alike(symbols))
 }
 
 proof fn alike_without(symbols: [Int], at: Int) {
@@ -157,16 +139,11 @@ proof fn alike_without(symbols: [Int], at: Int) {
 
   rest = symbols[..symbols.size - 1]
   last = symbols[symbols.size - 1]
-  prove symbols == rest + [last]
   if at < rest.size {
     alike_without(rest, at)
-    prove symbols.without(at) == rest.without(at) + [last]
     prove rest.without(at).count_of(last) == rest.count_of(last) - Int(last == rest[at])
-    prove symbols.count_of(symbols[at]) == rest.count_of(rest[at]) + Int(last == rest[at])
     prove orders_alike(symbols.without(at))
       == orders_alike(rest.without(at)) * (rest.without(at).count_of(last) + 1)
-  } else {
-    prove symbols.without(at) == rest
   }
 }
 
@@ -174,15 +151,11 @@ proof fn alike_ignores_order(a: [Int], b: [Int]) {
   require is_permutation(a, b)
   claim orders_alike(a) == orders_alike(b)
 
-  permutation_size(a, b)
   if a.last() is some(last) {
     rest = a[..a.size - 1]
     permutation_count_of(a, b, last)
-    prove a == rest + [last]
-    prove b.has(last)
     if b.find(last) is some(at) {
       alike_without(b, at)
-      prove is_permutation(rest, b.without(at))
       alike_ignores_order(rest, b.without(at))
     }
   }
@@ -194,13 +167,10 @@ proof fn orders_are_apart(a: [Int], b: [Int]) {
   claim orders_before(a) + orders_alike(a) <= orders_before(b)
     or orders_before(b) + orders_alike(b) <= orders_before(a)
 
-  permutation_size(a, b)
   if a.last() is some(x) and b.last() is some(y) {
     a_rest = a[..a.size - 1]
     b_rest = b[..b.size - 1]
-    prove a == a_rest + [x] and b == b_rest + [y]
     if x == y {
-      prove is_permutation(a_rest, b_rest)
       orders_are_apart(a_rest, b_rest)
       permutation_count_of(a_rest, b_rest, x)
       below_ignores_order(a_rest, b_rest, x)
@@ -215,6 +185,7 @@ proof fn orders_are_apart(a: [Int], b: [Int]) {
         a_rest.count_of(x) + 1,
       )
     } else if x < y {
+      // The block with the smaller last symbol comes first.
       last_symbol_decides(a, b)
     } else {
       last_symbol_decides(b, a)
@@ -232,5 +203,4 @@ proof fn last_symbol_decides(a: [Int], b: [Int]) {
   orders_end_alike(b)
   below_grows(a, x, y)
   below_ignores_order(a, b, y)
-  scaled(count_below(a, x) + a.count_of(x), count_below(b, y), all_orders(a.size - 1))
 }
