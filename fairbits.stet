@@ -9,13 +9,11 @@ pub module
 import ./blocks
 import ./health { Monitor }
 
-pub type Percent = health.Percent
-
-pub type Length = health.Length
-
 pub type Dependence = blocks.Dependence
 pub type Method = blocks.Method
 pub type Limits = health.Limits
+pub type Length = health.Length
+pub type Percent = health.Percent
 pub type Warning = health.Warning
 
 // One symbol has no order to draw on.
@@ -132,7 +130,9 @@ pub fn Extractor.finish(edit self, edit bits: List<Bool>) fails Halted {
   @release(edit bits)
 }
 
-// The latest warning of each kind since the last reset. Warnings don't change the output.
+// The latest warning of each kind since the last reset. Warnings don't change the output. Some
+// depend on the symbols' order, so dropping bits because of one slightly biases those that you
+// keep.
 pub fn Extractor.warnings(self) -> List<Warning> { @monitor.warnings() }
 
 // Lifts a halt, discards the symbols that were waiting and starts the health checks afresh. The
@@ -173,7 +173,7 @@ fn Extractor.end_block(edit self, edit bits: List<Bool>) {
     return
   }
 
-  // A block of one symbol has no bits, and is no sign of life.
+  // A constant block has no bits, and is no sign of life.
   if not health.is_constant(@block) {
     @release(edit bits)
     @held = blocks.bits_of(@block, @dependence, @options.method)
@@ -203,7 +203,14 @@ pub data Extraction { bits: List<Bool>, yield: Yield, warnings: List<Warning> }
 // Extracts the bits of a whole input at once. It gives none if a check trips.
 pub fn extract(symbols: [Int], dependence: Dependence, options: Options = Options {}) -> Extraction
     fails Halted {
+  // A constant source gives no bits.
+  claim if succeeds and symbols.all(symbol => symbol == symbols[0]) { result.bits.is_empty() }
+  claim if succeeds {
+    result.yield.fed == symbols.size and result.yield.bits == result.bits.size
+  }
+
   var extractor = Extractor(dependence, options), bits = List<Bool>()
+  prove extractor.holds_only(symbols.first() else 0)
   extractor.push(symbols, edit bits)
   extractor.finish(edit bits)
   Extraction { bits, yield: extractor.yield, warnings: extractor.warnings() }

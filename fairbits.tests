@@ -1,3 +1,4 @@
+import random
 import ./helpers { all_inputs, digits, is_fair, rolls, spelled, step_counts, symbol_counts }
 
 test "blocks of two are von Neumann's method" {
@@ -55,6 +56,59 @@ test "a stream of several blocks is fair, even if checks trip" {
     input => class_of(input, dependence),
     input => outcome([input], dependence, options).bits,
   )
+}
+
+test "a stream stays fair across a finish and a reset" {
+  dependence = each(Dependence.all)
+  options = Options { method: each(Method.all), block_size: 4, limits: short_runs }
+  expect is_fair(
+    all_inputs(2, 14),
+    input => class_of(input, dependence),
+    input => {
+      var extractor = Extractor(dependence, options), bits = List<Bool>()
+      extractor.push(input[..5], edit bits) catch _ {}
+      extractor.finish(edit bits) catch _ {}
+      extractor.push(input[5..10], edit bits) catch _ {}
+      extractor.reset()
+      extractor.push(input[10..], edit bits) catch _ {}
+      extractor.finish(edit bits) catch _ {}
+      bits
+    },
+  )
+}
+
+// Pearson's statistic. For fair bytes it's near 255, and over 400 once in about 60 million tries.
+fn chi_square(take bits: List<Bool>) -> F64 {
+  bytes = take_bytes(edit bits)
+  expected = F64(bytes.size) / 256.0
+  var total = 0.0
+  for value in 0..256 {
+    total += (F64(bytes.count(byte => byte == value)) - expected).powi(2) / expected
+  }
+
+  total
+}
+
+// A loaded die that often stays on the face that it last showed.
+fn sticky_rolls(count: Size) -> List<Int> {
+  var rng = random.new(1), symbols = rolls(2, [4.0, 1.0, 1.0, 2.0], count)
+  for at in 1..count {
+    if rng.chance(0.4) { symbols[at] = symbols[at - 1] }
+  }
+
+  symbols
+}
+
+test "full-sized blocks give even bytes, as long as the declaration is true" {
+  options = Options { method: each(Method.all) }
+  loaded = rolls(1, [5.0, 1.0, 1.0, 1.0, 1.0, 1.0], 100_000)
+  expect chi_square(extract(loaded, :independent, options).bits) < 400.0
+
+  sticky = sticky_rolls(100_000)
+  expect chi_square(extract(sticky, :markov, options).bits) < 400.0
+  if options.method == :peres {
+    expect chi_square(extract(sticky, :independent, options).bits) > 400.0
+  }
 }
 
 type Face = Int where 0 <= it <= 2
