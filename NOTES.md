@@ -15,5 +15,17 @@
 2. How I split my input into chunks never changes the bits, the figures or the warnings.
 3. A source that always shows the same symbol gives me no bits.
 4. Once a health check has tripped, I get no more bits until I reset it.
-5. A source that sticks for good trips the check, and I get no bits from the block in which it stuck.
+5. If my source sticks for good and I keep feeding it in, the check trips, and I get no bits from the
+   block in which it stuck.
 6. Every symbol that I feed in is accounted for: it was used, is waiting or was discarded.
+
+## Other rules
+- A push that trips a check still appends the bits that were ready before the trip. The symbols that
+  were waiting are discarded, and so is all that's pushed before the reset. `extract` gives no bits
+  at all if a check trips.
+- `finish` treats the unfinished block as a whole one, and gives out all that's waiting unless that
+  block trips a check. The extractor can then take more input, and the checks keep their counts.
+- A reset discards the waiting symbols even if nothing had halted, and clears the warnings. The
+  yield figures carry on.
+- Under `:markov` each block stands alone, so a block of fewer than four symbols gives no bits.
+- `take_bytes` puts a byte's first bit highest.

@@ -1,3 +1,93 @@
 # fairbits
 
-Extracts fair bits from crooked coins, dice and noise readings, without knowing their bias.
+A Stet package that extracts fair bits from crooked coins, dice and noise readings, without knowing
+their bias. You feed in symbols, which can be any Ints, and declare whether they're `:independent`
+or `:markov`, meaning that each may depend on the one before. If that's true, then for a given
+number of symbols, all outputs of the same length are exactly equally likely.
+
+It can't confirm your declaration, and it claims no cryptographic strength.
+
+## Using it
+Add it with `stet add PATH/TO/THIS/FOLDER dice/fairbits`.
+
+```stet
+import dice/fairbits { Extractor, Options }
+
+fn main() {
+  // All at once. This prints 18 bits from 12 rolls.
+  found = fairbits.extract([6, 2, 6, 6, 1, 4, 6, 3, 6, 6, 5, 2], :independent)
+  Console.print("{found.bits.size} bits from {found.yield.used} rolls")
+  for warning in found.warnings { Log.line("{warning}") }
+
+  // Or as they arrive, in chunks of any size. This prints 5 bits.
+  var extractor = Extractor(:markov, Options { method: :peres }), bits = List<Bool>()
+  extractor.push([0, 0, 1, 0, 1, 1, 1], edit bits)
+  extractor.push([0, 0, 0, 1, 1, 0], edit bits)
+  extractor.finish(edit bits)
+  Console.print("{bits.size} bits")
+  for warning in extractor.warnings() { Log.line("{warning}") }
+}
+```
+
+| Call | What it does |
+|-|-|
+| `extract(symbols, dependence, options)` | Returns the `bits`, `yield` and `warnings` of a whole input. |
+| `extractor.push(symbols, edit bits)` | Appends the bits that are ready. They run a block behind, in case the source has died. |
+| `extractor.finish(edit bits)` | Ends the input, and appends the rest of its bits. |
+| `extractor.yield` | Counts the symbols `fed`, `used`, `waiting` and `discarded`, and the `bits`. It has `bits_per_symbol()`. |
+| `extractor.warnings()` | The latest warning of each kind. |
+| `extractor.halted`, `extractor.reset()` | Say why output has halted, and lift the halt. |
+| `take_bytes(edit bits)` | Takes whole bytes from the front, and leaves the odd bits. |
+
+The first three fail with `Halted` when a health check has tripped. demo/main.stet shows how to
+recover. Don't choose when to finish or reset by looking at the symbols, since that biases the bits.
+
+## Options
+`method` is `:rank`, the default, which ranks each block among all its rearrangements (Elias), or
+`:peres`, which pairs symbols up repeatedly. For a Markov source, either is applied to the followers
+of each symbol (Zhou and Bruck).
+
+`block_size` is 256 unless you change it. It should be many times the number of faces, or for a
+Markov source many times its square. These figures for fair sources are from bench/main.stet:
+
+| Source | Block | `:rank`, bits and time a symbol | `:peres` |
+|-|-|-|-|
+| Coin, independent | 256 | 0.98, 54 ns | 0.80, 23 ns |
+| Six faces, independent | 256 | 2.49, 70 ns | 1.95, 51 ns |
+| Six faces, independent | 65,536 | 2.58, 6,400 ns | 2.47, 45 ns |
+| Six faces, Markov | 256 | 2.13, 64 ns | 1.45, 77 ns |
+| 256 faces, Markov | 256 | 0.10, 99 ns | 0.10, 55 ns |
+| 256 faces, Markov | 65,536 | 6.11, 70 ns | 4.32, 122 ns |
+
+`limits` sets the health checks. Loosen them for a source that's very biased by nature, or pass
+`Limits.never_halt()`.
+
+| Sign | Warns | Halts |
+|-|-|-|
+| `:stuck` on one symbol | at 32 in a row (`warn_run`) | at 64 in a row that fill whole blocks (`halt_run`) |
+| `:alternating` between two | at 32 in a row (`warn_run`) | never |
+| `:lopsided`, over the fewest whole blocks with 100 symbols (`window`) | when one has over 75% (`warn_percent`) | over 95% (`halt_percent`) |
+
+Only counts in whole blocks can halt the output, because halting on the symbols' order would itself
+bias the bits. So a source that sticks briefly and recovers gets a warning, but its bits are still
+given out. Read the warnings.
+
+## What's proved
+- Pushing symbols in any chunks gives the same bits, figures, warnings and halt as one push.
+- A source that only ever shows one symbol gives no bits.
+- After a check trips, `push` and `finish` fail and give no bits until a reset.
+- Once a source sticks, pushing more of that symbol never counts the block in which it stuck as
+  used. That the bits come only from used symbols is tested.
+- Each symbol fed is counted as used, waiting or discarded, and the count of bits is exact.
+- Ranking gives each rearrangement of a block a different output, and gives k bits only if 2^k is
+  one of the powers of two that add up to n!/(c1! c2! …). That's the textbook count of the
+  rearrangements, from which it follows, on paper, that each output of that length comes just once.
+
+## What's only tested
+- **The fairness of the whole output.** For both methods and both declarations, the tests try every
+  input of several lengths, up to 14 coin flips or 8 rolls of a small die, including those that
+  trip a check. They count exactly, in a way that covers every bias at once. Longer blocks are
+  compared with the textbook definitions of both methods, and get a chi-square test.
+- When the checks warn and trip, and the packing of bytes.
+
+Indexes and sums that aren't proved safe are checked at run time.
