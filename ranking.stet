@@ -94,9 +94,8 @@ fn spell(standing: Standing) -> List<Bool> {
   Standing { rank, arrangements } = standing
   var width = arrangements.bit_length() - 1
 
-  // The two numbers agree above the top bit, since neither has any bits there.
+  // The two numbers agree above the top bit, since the smaller has no bits there either.
   proof nothing_above(rank.value(), width + 1)
-  proof nothing_above(arrangements.value(), width + 1)
   while rank.has_bit(width) == arrangements.has_bit(width) {
     invariant width >= 0
       and above(rank.value(), width + 1) == above(arrangements.value(), width + 1)

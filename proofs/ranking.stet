@@ -118,7 +118,6 @@ proof fn orders_end_alike(symbols: [Int]) {
     below_grows(symbols, last, last)
     prove count_below(symbols, last) == count_below(rest, last)
     prove symbols.count_of(last) == rest.count_of(last) + 1
-    scaled(count_below(symbols, last) + symbols.count_of(last), symbols.size, all_orders(rest.size))
   }
 }
 
@@ -172,8 +171,10 @@ proof fn orders_are_apart(a: [Int], b: [Int]) {
     b_rest = b[..b.size - 1]
     if x == y {
       orders_are_apart(a_rest, b_rest)
-      permutation_count_of(a_rest, b_rest, x)
-      below_ignores_order(a_rest, b_rest, x)
+
+      // The shared last symbol scales and shifts both blocks' counts by the same amounts.
+      permutation_count_of(a_rest, b_rest, x)  // The scale.
+      below_ignores_order(a_rest, b_rest, x)   // The shift.
       scaled(
         orders_before(a_rest) + orders_alike(a_rest),
         orders_before(b_rest),
