@@ -185,6 +185,42 @@ test "a reset forgets the symbols that were waiting, and what the checks had cou
   expect extractor.yield == Yield { fed: 9, used: 4, discarded: 5, bits: 1 }
 }
 
+test "a reset keeps the caller's limits" {
+  options = Options { block_size: 2, limits: Limits { warn_run: 3, halt_run: 4 } }
+  var extractor = Extractor(:independent, options), bits = List<Bool>()
+  extractor.reset()
+  expect extractor.push(digits("1111"), edit bits) fails Halted { cause: :stuck(1, 4), after: 4 }
+  expect extractor.warnings() == [:stuck(1, 4)]
+
+  extractor = Extractor(:independent, Options { limits: Limits.never_halt() })
+  extractor.reset()
+  expect extractor.push(List.filled(1000, 1), edit bits) succeeds
+}
+
+test "the checks keep their counts across a finish" {
+  (limits, before, after, cause) = each(
+    (short_runs, "11", "11", Warning.stuck(1, 4)),
+    (small_windows, "101", "11", Warning.lopsided(1, 4, 5)),
+  )
+
+  var extractor = Extractor(:independent, Options { limits }), bits = List<Bool>()
+  extractor.push(digits(before), edit bits)
+  extractor.finish(edit bits)
+  extractor.push(digits(after), edit bits)
+  expect extractor.finish(edit bits) fails Halted { .. }
+  expect extractor.halted?.cause == cause
+}
+
+test "a streak and its warning carry on across a finish" {
+  var extractor = Extractor(:independent, Options { limits: short_runs }), bits = List<Bool>()
+  for symbol in digits("0111") {
+    extractor.push([symbol], edit bits)
+    extractor.finish(edit bits)
+  }
+
+  expect extractor.warnings() == [:stuck(1, 3)]
+}
+
 test "a run inside a block gets a warning, which leaves the bits alone and lasts until a reset" {
   symbols = rolls(1, [1.0, 1.0, 1.0], 100) + List.filled(40, 5) + rolls(2, [1.0, 1.0, 1.0], 600)
   warned = extract(symbols, :independent)
@@ -208,6 +244,35 @@ test "the usual limits catch a dead source and a very lopsided one" {
   }
 
   expect extract(rolls(1, [80.0, 20.0], 20_000), dependence) succeeds
+}
+
+test "the defaults are those that README.md gives" {
+  limits = Limits { warn_run: 32, halt_run: 64, warn_percent: 75, halt_percent: 95, window: 100 }
+  expect Options {} == Options { method: :rank, block_size: 256, limits }
+  expect Limits.never_halt() == Limits { ..limits, halt_run: Int.max_value(), halt_percent: 100 }
+}
+
+// A hundred symbols, of which `count` are zeros. They're spread out, so that none make a long run.
+fn with_zeros(count: Int) -> List<Int> {
+  List.filled_by(100, at => if at * 37 % 100 < count { 0 } else { at + 1 })
+}
+
+test "each usual limit is met at its edge, and not before" {
+  expect extract(List.filled(31, 6), :independent).warnings.is_empty()
+  expect extract(List.filled(32, 6), :independent).warnings == [:stuck(6, 32)]
+  expect extract(digits("01".repeat(16))[1..], :independent).warnings.is_empty()
+  expect extract(digits("01".repeat(16)), :independent).warnings == [:alternating(0, 1, 32)]
+
+  expect extract(List.filled(63, 6), :independent) succeeds
+  expect extract(List.filled(64, 6), :independent) fails Halted { cause: :stuck(6, 64), .. }
+
+  expect extract(with_zeros(75), :independent).warnings.is_empty()
+  expect extract(with_zeros(76), :independent).warnings == [:lopsided(0, 76, 100)]
+  expect extract(with_zeros(95), :independent) succeeds
+  expect extract(with_zeros(96), :independent) fails Halted { cause: :lopsided(0, 96, 100), .. }
+
+  // One symbol fewer doesn't fill a window.
+  expect extract(with_zeros(99)[1..], :independent) succeeds
 }
 
 test "a loaded die gives most of its entropy, and no more" {
