@@ -1,8 +1,11 @@
 // Peres's method. It pairs up coin flips as von Neumann did, and then pairs up what that wasted.
 
-part proofs/pairing
+part proofs/pairing, proofs/pairing_twins
 
-import ./proofs/lists { picked }
+import ./proofs/lists {
+  merged, merging_undoes_picking, picked, picking_loses_nothing, picking_undoes_merging,
+}
+import ./proofs/twins { flipped, flipped_join }
 
 // Appends the fair bits that the order of some independent symbols holds.
 //
