@@ -1,9 +1,10 @@
 // Elias's method. Independent symbols are as likely to come in one order as in any other, whatever
 // their bias, so a block's rank among its own rearrangements is a perfectly fair die roll.
 
-part proofs/ranking
+part proofs/ranking, proofs/ranking_twins
 
 import big { Nat }
+import ./proofs/twins { flipped }
 
 // Where a block stands among its distinct rearrangements, which are ranked from 0 by their last
 // symbol, then by the one before it, and so on.
@@ -12,12 +13,16 @@ data Standing { rank: Nat, arrangements: Nat }
 // Appends the fair bits that the order of some independent symbols holds.
 pub fn extract(symbols: [Int], edit bits: List<Bool>) {
   claim bits == old bits + ranked_bits(symbols)
+  claim bits == old bits + bits_from(symbols)
 
   bits.append(ranked_bits(symbols))
 }
 
 fn ranked_bits(symbols: [Int]) -> List<Bool> {
   claim spells(result, rank_of(symbols), arrangements_of(symbols))
+  claim result == bits_from(symbols) by {
+    one_spelling(result, rank_of(symbols), arrangements_of(symbols))
+  }
 
   proof rank_is_in_range(symbols)
   spell(standing_of(symbols))

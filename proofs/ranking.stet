@@ -18,6 +18,20 @@ pub proof fn rearrangements_get_outputs_of_their_own(a: [Int], b: [Int]) {
   if a != b { orders_are_apart(a, b) }
 }
 
+pub spec fn bits_from(symbols: [Int]) -> [Bool] {
+  place_in_group(rank_of(symbols), arrangements_of(symbols))
+}
+
+// The bits of a rank that come after the highest one in which it differs from `arrangements`.
+spec fn place_in_group(rank: Int, arrangements: Int) -> [Bool] {
+  decreases arrangements
+
+  if not has_bits(rank, arrangements) { return [] }
+  place_in_group(rank / 2, arrangements / 2) + [rank % 2 == 1]
+}
+
+spec fn has_bits(rank: Int, arrangements: Int) -> Bool { rank >= 0 and rank / 2 < arrangements / 2 }
+
 // n! / (c1! c2! …)
 spec fn arrangements_of(symbols: [Int]) -> Int { all_orders(symbols.size) / orders_alike(symbols) }
 
@@ -60,8 +74,21 @@ spec fn above(n: Int, count: Int) -> Int { n / big.power(2, count) }
 
 // A number with more bits written after it.
 spec fn followed_by(n: Int, bits: [Bool]) -> Int {
+  claim n < 0 or result >= 0
+
   last = bits.last() else return n
   2 * followed_by(n, bits[..bits.size - 1]) + Int(last)
+}
+
+proof fn one_spelling(bits: [Bool], rank: Int, arrangements: Int) {
+  require arrangements >= 0, spells(bits, rank, arrangements)
+  claim 0 <= rank < arrangements and bits == place_in_group(rank, arrangements)
+
+  if bits.size > 0 {
+    prove above(arrangements / 2, bits.size - 1) == above(arrangements, bits.size)
+    prove rank / 2 == followed_by(above(arrangements, bits.size) - 1, bits[..bits.size - 1])
+    one_spelling(bits[..bits.size - 1], rank / 2, arrangements / 2)
+  }
 }
 
 proof fn halving(n: Int, count: Int) {
