@@ -1,6 +1,9 @@
 // Extracts the bits of one block, under what the user declared about the source.
 
+part proofs/blocks
+
 import ./pairing
+import ./proofs/walks { faces_are_known, followers_of, leaders_of, one_more_step }
 import ./ranking
 
 // What the user declares about the source. Under `independent`, each symbol is drawn afresh with
@@ -11,16 +14,24 @@ pub type Dependence = independent | markov
 pub type Method = rank | peres
 
 pub fn bits_of(block: [Int], dependence: Dependence, method: Method) -> List<Bool> {
+  claim result == bits_from(block, dependence, method)
+
   var bits = List<Bool>()
   match dependence {
     :independent => extract(block, method, edit bits)
-    :markov => for followers in free_followers(block) { extract(followers, method, edit bits) }
+    :markov => for at, followers in free_followers(block) {
+      invariant bits == follower_bits(block, leaders_of(block)[..at], method)
+
+      extract(followers, method, edit bits)
+    }
   }
 
   bits
 }
 
 fn extract(symbols: [Int], method: Method, edit bits: List<Bool>) {
+  claim bits == old bits + order_bits(symbols, method)
+
   match method {
     :rank => ranking.extract(symbols, edit bits)
     :peres => pairing.extract(symbols, edit bits)
@@ -31,8 +42,23 @@ fn extract(symbols: [Int], method: Method, edit bits: List<Bool>) {
 // these lists gives another block with the same ends and the same steps, which is just as likely
 // (Zhou and Bruck, "Efficient generation of random bits from finite state Markov chains", 2012).
 fn free_followers(block: [Int]) -> List<List<Int>> {
+  claim result.size == leaders_of(block).size
+  claim every at, leader in leaders_of(block) { result[at] == free_of(block, leader) }
+
   var followers = Map<Int, List<Int>>()
-  for at in 1..block.size { followers.get_or_insert(block[at - 1], []).push(block[at]) }
+  for at in 1..block.size {
+    spec done = block[..min(at, block.size)]
+
+    invariant every symbol: Int { followers.has(symbol) == block[..at - 1].has(symbol) }
+    invariant every symbol: Int {
+      (followers.get(symbol) else []) == followers_of(done, symbol)
+    }
+
+    proof one_more_step(block, at)
+    followers.get_or_insert(block[at - 1], []).push(block[at])
+  }
+
+  proof faces_are_known(followers.keys().sorted(), block[..max(block.size - 1, 0)])
 
   // The lists go by symbol, because the order in which symbols first appear isn't free.
   followers.keys().sorted().map(symbol => {
