@@ -1,9 +1,10 @@
 // Extracts the bits of one block, under what the user declared about the source.
 
-part proofs/blocks
+part proofs/blocks, proofs/blocks_twins
 
 import ./pairing
-import ./proofs/walks { faces_are_known, followers_of, leaders_of, one_more_step }
+import ./proofs/twins { flipped, flipped_join }
+import ./proofs/walks { Step, followers_of, leaders_of, leaving, steps_of }
 import ./ranking
 
 // What the user declares about the source. Under `independent`, each symbol is drawn afresh with
@@ -54,11 +55,11 @@ fn free_followers(block: [Int]) -> List<List<Int>> {
       (followers.get(symbol) else []) == followers_of(done, symbol)
     }
 
-    proof one_more_step(block, at)
+    proof walks.one_more_step(block, at)
     followers.get_or_insert(block[at - 1], []).push(block[at])
   }
 
-  proof faces_are_known(followers.keys().sorted(), block[..max(block.size - 1, 0)])
+  proof walks.faces_are_known(followers.keys().sorted(), block[..max(block.size - 1, 0)])
 
   // The lists go by symbol, because the order in which symbols first appear isn't free.
   followers.keys().sorted().map(symbol => {

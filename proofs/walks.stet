@@ -231,3 +231,49 @@ pub proof fn followers_decide(a: [Int], b: [Int]) {
     followers_decide(a[1..], b[1..])
   }
 }
+
+pub proof fn same_steps_same_symbols(a: [Int], b: [Int]) {
+  require a.size == b.size, a.last() == b.last(), is_permutation(steps_of(a), steps_of(b))
+  claim is_permutation(a, b) and leaders_of(a) == leaders_of(b)
+
+  if a.last() is some(last) {
+    a_rest = a[..a.size - 1]
+    b_rest = b[..b.size - 1]
+    permutation_map(steps_of(a), steps_of(b), step => step.from)
+    prove steps_of(a).map(step => step.from) == a_rest
+    prove steps_of(b).map(step => step.from) == b_rest
+    prove is_permutation(a_rest, b_rest)
+    prove a == a_rest + [last] and b == b_rest + [last]
+    faces_are_known(faces_of(a_rest), b_rest)
+  }
+}
+
+// The same steps, except that those which leave `leader` go to `followers` instead.
+pub spec fn redirected(steps: [Step], leader: Int, followers: [Int]) -> [Step] {
+  steps.filter(step => step.from != leader) + followers.map(to => Step { from: leader, to })
+}
+
+pub proof fn redirecting_changes_one_symbol(
+  steps: [Step],
+  leader: Int,
+  followers: [Int],
+  symbol: Int,
+) {
+  claim leaving(redirected(steps, leader, followers), symbol)
+    == if symbol == leader { followers } else { leaving(steps, symbol) }
+
+  prove leaving(steps.filter(step => step.from != leader), symbol)
+    == if symbol == leader { [] } else { leaving(steps, symbol) }
+  prove leaving(followers.map(to => Step { from: leader, to }), symbol)
+    == if symbol == leader { followers } else { [] }
+}
+
+pub proof fn redirecting_keeps_steps(steps: [Step], leader: Int, followers: [Int]) {
+  require is_permutation(followers, leaving(steps, leader))
+  claim is_permutation(redirected(steps, leader, followers), steps)
+
+  permutation_map(followers, leaving(steps, leader), to => Step { from: leader, to })
+  prove leaving(steps, leader).map(to => Step { from: leader, to })
+    == steps.filter(step => step.from == leader)
+  permutation_partition(steps, step => step.from != leader, step => step.from == leader)
+}
