@@ -1,5 +1,7 @@
 // Watches for signs of a failing source.
 
+part proofs/health
+
 pub type Length = Int where it >= 2
 pub type Percent = Int where 0 <= it <= 100
 
@@ -40,6 +42,7 @@ pub fn is_constant(block: [Int]) -> Bool { block.all(symbol => symbol == block[0
 
 pub type Monitor {
   limits: Limits,
+  checked: ProofOnly<[[Int]]> = proof_only([]),
 
   // The symbol that has filled the latest blocks, and how many times it came in them.
   run_symbol: Int = 0,
@@ -58,7 +61,11 @@ pub type Monitor {
 // The last two symbols, and how many of the latest have been the same or have alternated.
 type Streaks { last: Int? = none, before_last: Int? = none, same: Size = 0, alternating: Size = 0 }
 
-pub fn Monitor.new(limits: Limits) -> Monitor { Monitor { limits } }
+pub fn Monitor.new(limits: Limits) -> Monitor {
+  claim result.has_counted([], limits)
+
+  Monitor { limits }
+}
 
 // The latest warning of each kind.
 pub fn Monitor.warnings(self) -> List<Warning> {
@@ -93,10 +100,25 @@ fn Streaks.add(edit self, symbol: Int) {
 // Whether it halts must depend only on how often each symbol is in each block. If the order
 // mattered, some arrangements of a block would be withheld, and the bits of the rest be biased.
 pub fn Monitor.check(edit self, block: [Int]) -> Warning? {
+  spec blocks = old @checked + [block]
+  claim if (old self).has_counted(old @checked, old @limits) {
+    match result {
+      some(cause) => trips(blocks, old @limits) and is_true_of(cause, blocks, old @limits)
+      none => not trips(blocks, old @limits) and @has_counted(blocks, old @limits)
+    }
+  }
+
+  @checked = proof_only(blocks)
   @check_run(block) else @check_window(block)
 }
 
 fn Monitor.check_run(edit self, block: [Int]) -> Warning? {
+  claim if @checked.last() == block and (old self).has_run_of(earlier(@checked)) {
+    @has_run_of(@checked)
+      and (result is not none) == is_stuck(@checked, @limits)
+      and if result is some(cause) { is_true_of(cause, @checked, @limits) }
+  }
+
   first = try block.first()
   if not is_constant(block) {
     @run = 0
@@ -109,7 +131,20 @@ fn Monitor.check_run(edit self, block: [Int]) -> Warning? {
 }
 
 fn Monitor.check_window(edit self, block: [Int]) -> Warning? {
-  for symbol in block { @counts.increment(symbol) }
+  spec before = unless_full(window_of(earlier(old @checked), old @limits), old @limits)
+  spec is_counted = (old @checked).last() == block and (old self).has_window(before)
+  claim if is_counted {
+    @has_window(unless_full(before + block, @limits))
+      and (result is not none) == is_over(before + block, @limits.halt_percent, @limits)
+      and if result is some(cause) { is_true_of(cause, @checked, @limits) }
+  }
+
+  for at, symbol in block {
+    invariant if is_counted { is_tally(@counts, before + block[..at]) }
+
+    @counts.increment(symbol)
+  }
+
   @counted += block.size
   if @counted < @limits.window { return none }
 
@@ -117,6 +152,11 @@ fn Monitor.check_window(edit self, block: [Int]) -> Warning? {
   counts = @counts.entry_list()
   @counts.clear()
   commonest = counts.max_by(entry => entry.value) else panic("a full window has symbols")
+  prove if is_counted { commonest.value == (before + block).count_of(commonest.key) }
+  prove if is_counted {
+    every symbol in before + block { (before + block).count_of(symbol) <= commonest.value }
+  }
+
   warning = Warning.lopsided(commonest.key, commonest.value, window)
   if commonest.value * 100 > window * @limits.warn_percent { @lopsided = warning }
   if commonest.value * 100 > window * @limits.halt_percent { warning } else { none }

@@ -1,0 +1,105 @@
+// When the checks trip, in terms of the blocks that they've been given, and what that depends on.
+
+part of health
+
+// Whether the last of these blocks trips a check.
+pub spec fn trips(blocks: [[Int]], limits: Limits) -> Bool {
+  is_stuck(blocks, limits) or is_over(window_of(blocks, limits), limits.halt_percent, limits)
+}
+
+spec fn is_stuck(blocks: [[Int]], limits: Limits) -> Bool {
+  blocks.last() is some(last) and last.size > 0 and run_of(blocks, last[0]) >= limits.halt_run
+}
+
+// How many symbols are in the latest blocks that show nothing but `symbol`.
+pub spec fn run_of(blocks: [[Int]], symbol: Int) -> Int {
+  claim result >= 0
+
+  last = blocks.last() else return 0
+  if last.count_of(symbol) < last.size { return 0 }
+  run_of(earlier(blocks), symbol) + last.size
+}
+
+// Whether a window is full, and some symbol makes up more than `percent` of it.
+spec fn is_over(window: [Int], percent: Int, limits: Limits) -> Bool {
+  window.size >= limits.window
+    and any symbol in window { window.count_of(symbol) * 100 > window.size * percent }
+}
+
+// The symbols of the window that the last of these blocks is in.
+spec fn window_of(blocks: [[Int]], limits: Limits) -> [Int] {
+  last = blocks.last() else return []
+  unless_full(window_of(earlier(blocks), limits), limits) + last
+}
+
+spec fn unless_full(window: [Int], limits: Limits) -> [Int] {
+  if window.size >= limits.window { [] } else { window }
+}
+
+spec fn earlier(blocks: [[Int]]) -> [[Int]] { blocks[..max(blocks.size - 1, 0)] }
+
+// Whether a reason to halt tells the truth about these blocks.
+spec fn is_true_of(cause: Warning, blocks: [[Int]], limits: Limits) -> Bool {
+  window = window_of(blocks, limits)
+  match cause {
+    :stuck(symbol, run) => run == run_of(blocks, symbol) and run >= limits.halt_run
+    :alternating(_, _, _) => false
+    :lopsided(symbol, count, size) => count == window.count_of(symbol)
+      and size == window.size
+      and count * 100 > size * limits.halt_percent
+  }
+}
+
+// Whether the monitor has these limits, and its counts are those of these blocks.
+pub spec fn Monitor.has_counted(self, blocks: [[Int]], limits: Limits) -> Bool {
+  @limits == limits
+    and @checked == blocks
+    and @has_run_of(blocks)
+    and @has_window(unless_full(window_of(blocks, limits), limits))
+}
+
+spec fn Monitor.has_run_of(self, blocks: [[Int]]) -> Bool {
+  every symbol: Int {
+    run_of(blocks, symbol) == if symbol == @run_symbol { @run } else { 0 }
+  }
+}
+
+spec fn Monitor.has_window(self, window: [Int]) -> Bool {
+  @counted == window.size and is_tally(@counts, window)
+}
+
+spec fn is_tally(counts: Map<Int, Int>, symbols: [Int]) -> Bool {
+  (every symbol in symbols {
+    any key, _ in counts { key == symbol }
+  }) and every symbol: Int { (counts.get(symbol) else 0) == symbols.count_of(symbol) }
+}
+
+// Halting can't favor one arrangement of a block over another.
+pub proof fn order_never_trips(a: [[Int]], b: [[Int]], limits: Limits) {
+  require a.size == b.size, every at in 0..a.size { is_permutation(a[at], b[at]) }
+  claim trips(a, limits) == trips(b, limits)
+
+  windows_ignore_order(a, b, limits)
+  if a.last() is some(last) and last.size > 0 {
+    runs_ignore_order(a, b, last[0])
+    runs_ignore_order(a, b, b[b.size - 1][0])
+    prove is_stuck(a, limits) == is_stuck(b, limits)
+  }
+}
+
+proof fn runs_ignore_order(a: [[Int]], b: [[Int]], symbol: Int) {
+  require a.size == b.size, every at in 0..a.size { is_permutation(a[at], b[at]) }
+  claim run_of(a, symbol) == run_of(b, symbol)
+
+  if a.size > 0 {
+    permutation_count_of(a[a.size - 1], b[b.size - 1], symbol)
+    runs_ignore_order(earlier(a), earlier(b), symbol)
+  }
+}
+
+proof fn windows_ignore_order(a: [[Int]], b: [[Int]], limits: Limits) {
+  require a.size == b.size, every at in 0..a.size { is_permutation(a[at], b[at]) }
+  claim is_permutation(window_of(a, limits), window_of(b, limits))
+
+  if a.size > 0 { windows_ignore_order(earlier(a), earlier(b), limits) }
+}
