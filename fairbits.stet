@@ -8,6 +8,7 @@ pub module
 
 import ./blocks
 import ./health { Monitor }
+import ./proofs/ledger { Ledger, joined, settling_moves_the_waiting }
 
 pub type Dependence = blocks.Dependence
 pub type Method = blocks.Method
@@ -60,11 +61,18 @@ pub type Extractor {
   held: List<Bool> = [],
   pub readonly halted: Halted? = none,
   pub readonly yield: Yield = Yield {},
+  // Proofs keep the whole history here. It takes no room when the program runs.
+  ledger: ProofOnly<Ledger>,
 }
   // Every symbol is accounted for.
   claim @yield.fed == @yield.used + @yield.waiting + @yield.discarded
   claim @block.size <= @yield.waiting
   claim if @halted is not none { @yield.waiting == 0 }
+
+  // It does just what its ledger says, whatever is called and in whatever order.
+  claim every pub method {
+    if (old self).follows_ledger() { @follows_ledger() }
+  }
 
   // Nothing but a reset lifts a halt, and no bits are given out until then.
   claim every pub method except [reset] {
@@ -74,8 +82,14 @@ pub type Extractor {
 pub fn Extractor.new(dependence: Dependence, options: Options = Options {}) -> Extractor {
   claim result.halted is none and result.yield == Yield {}
   claim every symbol: Int { result.holds_only(symbol) }
+  claim result.follows_ledger() and result.ledger == Ledger { dependence, options }
 
-  Extractor { dependence, options, monitor: Monitor(options.limits) }
+  Extractor {
+    dependence,
+    options,
+    monitor: Monitor(options.limits),
+    ledger: proof_only(Ledger { dependence, options }),
+  }
 }
 
 // Feeds in the next symbols, and appends the bits that are ready. If a check trips partway, the
@@ -91,6 +105,11 @@ pub fn Extractor.push(edit self, symbols: [Int], edit bits: List<Bool>) fails Ha
     }
   }
 
+  // The bits are those of the blocks that were used.
+  claim if (old self).follows_ledger() {
+    @ledger == (old @ledger).after_push(symbols) and gave(old @ledger, @ledger, old bits, bits)
+  }
+
   // Nothing is released from the block in which the source stuck, or from any after it.
   claim if symbols.all(symbol => symbol == symbols[0]) {
     @yield.used <= old @yield.fed - old @block.size
@@ -102,6 +121,12 @@ pub fn Extractor.push(edit self, symbols: [Int], edit bits: List<Bool>) fails Ha
 
   for at, symbol in symbols {
     invariant identical(after_all(start, symbols[..at]), some(Stream { extractor: self, bits }))
+    invariant if (old self).follows_ledger() {
+      @ledger == (old @ledger).after_push(symbols[..at])
+        and @follows_ledger()
+        and gave(old @ledger, @ledger, old bits, bits)
+    }
+
     invariant if symbols.all(each => each == symbols[0]) {
       @yield.used <= old @yield.fed - old @block.size
         and (@yield.fed - @block.size == old @yield.fed - old @block.size
@@ -125,8 +150,14 @@ pub fn Extractor.finish(edit self, edit bits: List<Bool>) fails Halted {
     if (old self).holds_only(constant) { @holds_only(constant) and bits == old bits }
   }
 
+  claim if (old self).follows_ledger() {
+    @ledger == (old @ledger).after_finish() and gave(old @ledger, @ledger, old bits, bits)
+  }
+
   if @halted is none { @end_block(edit bits) }
   if @halted is some(halted) { fail halted }
+  proof settling_moves_the_waiting(@ledger, true)
+  @ledger = proof_only(@ledger.settled(true))
   @release(edit bits)
 }
 
@@ -142,7 +173,10 @@ pub fn Extractor.reset(edit self) {
   claim @yield
     == Yield { ..old @yield, waiting: 0, discarded: old @yield.discarded + old @yield.waiting }
   claim every symbol: Int { @holds_only(symbol) }
+  claim @ledger == (old @ledger).after_reset() and @ledger.bits() == (old @ledger).bits()
 
+  proof settling_moves_the_waiting(@ledger.closed(), false)
+  @ledger = proof_only(@ledger.after_reset())
   @discard_waiting()
   @monitor = Monitor(@options.limits)
   @halted = none
@@ -153,7 +187,13 @@ fn Extractor.feed(edit self, symbol: Int, edit bits: List<Bool>) {
     after_one(Stream { extractor: old self, bits: old bits }, symbol),
     some(Stream { extractor: self, bits }),
   )
+  claim if (old self).follows_ledger() {
+    @ledger == (old @ledger).after_symbol(symbol)
+      and @follows_ledger()
+      and gave(old @ledger, @ledger, old bits, bits)
+  }
 
+  @ledger = proof_only(Ledger { ..@ledger, open: @ledger.open + [symbol] })
   @yield.fed += 1
   if @halted is not none {
     @yield.discarded += 1
@@ -167,6 +207,25 @@ fn Extractor.feed(edit self, symbol: Int, edit bits: List<Bool>) {
 }
 
 fn Extractor.end_block(edit self, edit bits: List<Bool>) {
+  claim @ledger == (old @ledger).after_block()
+  claim if (old self).has_ledger_so_far() and old @halted is none {
+    @follows_ledger() and gave(old @ledger, @ledger, old bits, bits)
+  }
+
+  proof settling_moves_the_waiting(@ledger.closed(), false)
+  proof settling_moves_the_waiting(@ledger, true)
+  prove @ledger.closed().checked() == @ledger.checked() + [@ledger.open]
+  prove @ledger.closed().waiting() == @ledger.waiting() + [@ledger.open]
+  prove @ledger.closed().used() == @ledger.used()
+  prove @ledger.settled(true).closed().used() == @ledger.settled(true).used()
+  prove @ledger.settled(true).closed().waiting() == [@ledger.open]
+  prove if not ledger.is_alive(@block) {
+    blocks.bits_from(@block, @dependence, @options.method).size == 0
+  } by {
+    blocks.constant_gives_nothing(@block, @dependence, @options.method)
+  }
+
+  @ledger = proof_only(@ledger.after_block())
   if @monitor.check(@block) is some(cause) {
     @discard_waiting()
     @halted = Halted { cause, after: @yield.fed }
@@ -231,6 +290,29 @@ fn byte_of(bits: [Bool]) -> u8 {
 }
 
 // The claims above are written in terms of these definitions, which are never compiled.
+
+// Whether the extractor's state and figures are those that its ledger gives.
+pub spec fn Extractor.follows_ledger(self) -> Bool {
+  @has_ledger_so_far() and @block.size < @options.block_size
+}
+
+spec fn Extractor.has_ledger_so_far(self) -> Bool {
+  @dependence == @ledger.dependence
+    and @options == @ledger.options
+    and (@halted is not none) == @ledger.is_halted
+    and @block == (if @ledger.is_halted { [] } else { @ledger.open })
+    and @held == @ledger.held()
+    and @yield.fed == @ledger.symbols().size
+    and @yield.used == joined(@ledger.used()).size
+    and @yield.waiting == joined(@ledger.waiting()).size + @block.size
+    and @yield.bits == @ledger.bits().size
+    and (@ledger.is_halted or @monitor.has_counted(@ledger.checked(), @options.limits))
+}
+
+// Whether the bits that were appended are those that the later ledger has and the earlier lacks.
+spec fn gave(earlier: Ledger, later: Ledger, before: [Bool], after: [Bool]) -> Bool {
+  before.is_prefix_of(after) and later.bits() == earlier.bits() + after[before.size..]
+}
 
 // Whether all that's waiting came from a source that only shows `constant`.
 pub spec fn Extractor.holds_only(self, constant: Int) -> Bool {

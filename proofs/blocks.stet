@@ -26,3 +26,12 @@ spec fn free_of(block: [Int], leader: Int) -> [Int] {
   all = followers_of(block, leader)
   if block.last() == leader or all.size == 0 { all } else { all[..all.size - 1] }
 }
+
+pub proof fn constant_gives_nothing(block: [Int], dependence: Dependence, method: Method) {
+  require every symbol in block { symbol == block[0] }
+  claim bits_from(block, dependence, method).size == 0
+
+  // If there were a bit, the block would have a twin that's different, and it has none.
+  twins_are_fair(block, dependence, method, 0)
+  prove twin(block, dependence, method, 0) == block
+}

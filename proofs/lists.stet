@@ -58,3 +58,15 @@ pub proof fn picking_loses_nothing<T: Exact>(items: [T], marks: [Bool]) {
     picking_loses_nothing(items[..items.size - 1], marks[..marks.size - 1])
   }
 }
+
+pub proof fn picked_join<T: Exact>(a: [T], a_marks: [Bool], b: [T], b_marks: [Bool], mark: Bool) {
+  require a.size == a_marks.size, b.size == b_marks.size, every each in b_marks { each == mark }
+  claim identical(
+    picked(a + b, a_marks + b_marks, true),
+    picked(a, a_marks, true) + if mark { b } else { [] },
+  )
+
+  if b.size > 0 {
+    picked_join(a, a_marks, b[..b.size - 1], b_marks[..b.size - 1], mark)
+  }
+}

@@ -1,0 +1,89 @@
+// What an Extractor is proved to do. A ledger keeps every symbol that has been fed in, in blocks,
+// and says which of those blocks were used. It shares no code with the Extractor.
+
+import ../blocks { Dependence, Method }
+import ../fairbits { Options }
+import ../health
+import ./lists { picked }
+
+pub spec data Ledger {
+  dependence: Dependence,
+  options: Options,
+  // The blocks that have ended, and the symbols that have come since.
+  ended: [[Int]] = [],
+  open: [Int] = [],
+  // Whether each block was used or discarded. The blocks past the end of this are waiting.
+  is_used: [Bool] = [],
+  // How many blocks ended before the last reset.
+  forgotten: Int = 0,
+  is_halted: Bool = false,
+} where is_used.size <= ended.size and 0 <= forgotten <= ended.size
+
+pub spec fn Ledger.symbols(self) -> [Int] { joined(@ended) + @open }
+pub spec fn Ledger.used(self) -> [[Int]] { picked(@ended[..@is_used.size], @is_used, true) }
+pub spec fn Ledger.waiting(self) -> [[Int]] { @ended[@is_used.size..] }
+pub spec fn Ledger.checked(self) -> [[Int]] { @ended[@forgotten..] }
+
+// The bits that have been given out, and those that are held back.
+pub spec fn Ledger.bits(self) -> [Bool] { bits_from(@used(), @dependence, @options.method) }
+pub spec fn Ledger.held(self) -> [Bool] { bits_from(@waiting(), @dependence, @options.method) }
+
+pub spec fn Ledger.after_push(self, symbols: [Int]) -> Ledger {
+  last = symbols.last() else return self
+  @after_push(symbols[..symbols.size - 1]).after_symbol(last)
+}
+
+pub spec fn Ledger.after_symbol(self, symbol: Int) -> Ledger {
+  next = Ledger { ..self, open: @open + [symbol] }
+  if not @is_halted and next.open.size == @options.block_size { next.after_block() } else { next }
+}
+
+pub spec fn Ledger.after_finish(self) -> Ledger {
+  if @is_halted { return self }
+  next = @after_block()
+  next.settled(not next.is_halted)
+}
+
+pub spec fn Ledger.after_reset(self) -> Ledger {
+  Ledger { ..@closed().settled(false), forgotten: @ended.size + 1, is_halted: false }
+}
+
+// A block that trips a check is discarded with those that were waiting. Otherwise it waits in its
+// turn, and if it shows two different symbols, those before it are used.
+pub spec fn Ledger.after_block(self) -> Ledger {
+  if health.trips(@closed().checked(), @options.limits) {
+    Ledger { ..@closed().settled(false), is_halted: true }
+  } else if is_alive(@open) {
+    @settled(true).closed()
+  } else {
+    @closed()
+  }
+}
+
+pub spec fn Ledger.closed(self) -> Ledger { Ledger { ..self, ended: @ended + [@open], open: [] } }
+
+// Uses all the blocks that are waiting, or discards them.
+pub spec fn Ledger.settled(self, is_used: Bool) -> Ledger {
+  Ledger { ..self, is_used: @is_used + range_list(@is_used.size, @ended.size).map(_ => is_used) }
+}
+
+pub spec fn is_alive(block: [Int]) -> Bool {
+  any symbol in block { symbol != block[0] }
+}
+
+pub spec fn joined(pieces: [[Int]]) -> [Int] { pieces.flat_map(piece => piece) }
+
+pub spec fn bits_from(pieces: [[Int]], dependence: Dependence, method: Method) -> [Bool] {
+  pieces.flat_map(block => blocks.bits_from(block, dependence, method))
+}
+
+pub proof fn settling_moves_the_waiting(ledger: Ledger, is_used: Bool) {
+  spec next = ledger.settled(is_used)
+  claim next.waiting().size == 0
+  claim next.used() == ledger.used() + if is_used { ledger.waiting() } else { [] }
+
+  count = ledger.is_used.size
+  marks = range_list(count, ledger.ended.size).map(_ => is_used)
+  lists.picked_join(ledger.ended[..count], ledger.is_used, ledger.waiting(), marks, is_used)
+  prove ledger.ended[..count] + ledger.waiting() == ledger.ended
+}
