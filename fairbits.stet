@@ -110,9 +110,18 @@ pub fn Extractor.push(edit self, symbols: [Int], edit bits: List<Bool>) fails Ha
     @ledger == (old @ledger).after_push(symbols) and gave(old @ledger, @ledger, old bits, bits)
   }
 
-  // Nothing is released from the block in which the source stuck, or from any after it.
-  claim if symbols.all(symbol => symbol == symbols[0]) {
-    @yield.used <= old @yield.fed - old @block.size
+  // Nothing is released from the block in which the source stuck, or from any after it. Only the
+  // whole blocks that were already waiting can be.
+  spec is_stuck = symbols.all(symbol => symbol == symbols[0])
+  spec sound = old @yield.used + old @yield.waiting - old @block.size
+  claim if is_stuck {
+    @yield.used <= sound and (bits == old bits or bits == old bits + old @held)
+  }
+
+  // If it stays stuck, a check trips.
+  spec patience = old @options.limits.halt_run + 2 * old @options.block_size
+  claim if (old self).follows_ledger() and is_stuck and symbols.size >= patience { fails } by {
+    ledger.sticking_trips(old @ledger, symbols, symbols[0])
   }
 
   // A push does nothing but feed its symbols one at a time. proved.stet builds on this.
@@ -127,10 +136,13 @@ pub fn Extractor.push(edit self, symbols: [Int], edit bits: List<Bool>) fails Ha
         and gave(old @ledger, @ledger, old bits, bits)
     }
 
-    invariant if symbols.all(each => each == symbols[0]) {
-      @yield.used <= old @yield.fed - old @block.size
-        and (@yield.fed - @block.size == old @yield.fed - old @block.size
-          or @block.all(each => each == symbols[0]))
+    invariant if is_stuck {
+      (@yield.used + @yield.waiting - @block.size == sound
+          and bits == old bits
+          and @held == old @held)
+        or (@yield.used <= sound
+          and (bits == old bits or bits == old bits + old @held)
+          and @block.all(each => each == symbols[0]))
     }
 
     @feed(symbol, edit bits)

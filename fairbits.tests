@@ -174,6 +174,17 @@ test "a source that sticks for good gives no bits from the block in which it stu
   expect found.bits == extract(alive[..found.yield.used], dependence, options).bits
 }
 
+test "a source that sticks after a reset has discarded blocks gives no bits from that block either" {
+  options = Options { block_size: 4, limits: short_runs }
+  var extractor = Extractor(:independent, options), bits = List<Bool>()
+  extractor.push(digits("111101100110"), edit bits) catch _ {}
+  extractor.reset()
+  extractor.push(digits("100101"), edit bits)
+  expect extractor.push(digits("000000"), edit bits) fails Halted { after: 24, .. }
+  expect spelled(bits) == "11"
+  expect extractor.yield == Yield { fed: 24, used: 4, discarded: 20, bits: 2 }
+}
+
 test "a reset forgets the symbols that were waiting, and what the checks had counted" {
   options = Options { block_size: 2, limits: short_runs }
   var extractor = Extractor(:independent, options), bits = List<Bool>()

@@ -103,3 +103,15 @@ proof fn windows_ignore_order(a: [[Int]], b: [[Int]], limits: Limits) {
 
   if a.size > 0 { windows_ignore_order(earlier(a), earlier(b), limits) }
 }
+
+// No run can be long enough, since an extractor can't count that many symbols.
+pub proof fn halting_can_be_turned_off(blocks: [[Int]]) {
+  require blocks.sum(block => block.size) < Int.max_value()
+  claim not trips(blocks, Limits.never_halt())
+
+  if blocks.last() is some(last) and last.size > 0 { run_is_within(blocks, last[0]) }
+}
+
+proof fn run_is_within(blocks: [[Int]], symbol: Int) {
+  claim run_of(blocks, symbol) <= blocks.sum(block => block.size)
+}

@@ -87,3 +87,32 @@ pub proof fn settling_moves_the_waiting(ledger: Ledger, is_used: Bool) {
   lists.picked_join(ledger.ended[..count], ledger.is_used, ledger.waiting(), marks, is_used)
   prove ledger.ended[..count] + ledger.waiting() == ledger.ended
 }
+
+// A stuck source fills up the open block, and then makes whole blocks of one symbol until they
+// reach the limit.
+pub proof fn sticking_trips(ledger: Ledger, symbols: [Int], stuck: Int) {
+  require ledger.is_halted or ledger.open.size < ledger.options.block_size
+  require every symbol in symbols { symbol == stuck }
+
+  spec next = ledger.after_push(symbols)
+  spec room = ledger.options.block_size - ledger.open.size
+  spec whole = symbols.size - room - next.open.size
+  claim next.options == ledger.options
+  claim next.is_halted or (not ledger.is_halted and next.open.size < ledger.options.block_size)
+  claim next.is_halted
+    or if symbols.size < room {
+      next.open.size == ledger.open.size + symbols.size
+    } else {
+      next.open.count_of(stuck) == next.open.size
+        and whole <= health.run_of(next.checked(), stuck)
+        and whole < ledger.options.limits.halt_run
+    }
+
+  if symbols.size > 0 {
+    rest = symbols[..symbols.size - 1]
+    sticking_trips(ledger, rest, stuck)
+    before = ledger.after_push(rest)
+    full = Ledger { ..before, open: before.open + [stuck] }
+    prove full.closed().checked() == before.checked() + [full.open]
+  }
+}
