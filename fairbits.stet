@@ -62,7 +62,7 @@ pub type Extractor {
   pub readonly halted: Halted? = none,
   pub readonly yield: Yield = Yield {},
   // Proofs keep the whole history here. It takes no room when the program runs.
-  ledger: ProofOnly<Ledger>,
+  internal readonly ledger: ProofOnly<Ledger>,
 }
   // Every symbol is accounted for.
   claim @yield.fed == @yield.used + @yield.waiting + @yield.discarded
@@ -279,6 +279,11 @@ pub fn extract(symbols: [Int], dependence: Dependence, options: Options = Option
   claim if succeeds {
     result.yield.fed == symbols.size and result.yield.bits == result.bits.size
   }
+
+  // It's a push and a finish, and only fails if they trip a check.
+  spec expected = Ledger { dependence, options }.after_push(symbols).after_finish()
+  claim fails == expected.is_halted
+  claim if succeeds { result.bits == expected.bits() }
 
   var extractor = Extractor(dependence, options), bits = List<Bool>()
   prove extractor.holds_only(symbols.first() else 0)

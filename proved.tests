@@ -1,0 +1,22 @@
+import ./helpers { all_inputs, digits, is_fair, spelled, step_counts, symbol_counts }
+
+const short_runs = fairbits.Limits { halt_run: 4 }
+
+test "a session makes each kind of call" {
+  options = Options { block_size: 4, limits: short_runs }
+  symbols = digits("0110" + "1111" + "1001" + "1001" + "10")
+  calls: List<Call> = [:push(4), :finish, :push(6), :recover, :push(2), :reset, :push(4), :recover]
+  expect spelled(session(:independent, options, calls, symbols)) == "10"
+  expect spelled(session(:independent, options, calls + [:push(9), :finish], symbols)) == "10110"
+}
+
+test "a stream stays fair if it's reset whenever it has halted" {
+  dependence = each(Dependence.all)
+  options = Options { method: each(fairbits.Method.all), block_size: 4, limits: short_runs }
+  calls: List<Call> = [:push(5), :recover, :push(4), :recover, :push(4), :finish]
+  expect is_fair(
+    all_inputs(2, 13),
+    input => if dependence == :markov { step_counts(input) } else { symbol_counts(input) },
+    input => session(dependence, options, calls, input),
+  )
+}
