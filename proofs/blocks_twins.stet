@@ -199,3 +199,14 @@ proof fn followers_are_fair(block: [Int], other: [Int], leaders: [Int], method: 
     flipped_join(before, order_bits(free, method), at)
   }
 }
+
+pub proof fn stand_ins_join(a: [Int], b: [Int], c: [Int], d: [Int], dependence: Dependence) {
+  require can_stand_in(a, b, dependence), can_stand_in(c, d, dependence)
+  claim can_stand_in(a + c, b + d, dependence)
+
+  if dependence == :markov and a.size > 0 and c.size > 0 {
+    between = [Step { from: a[a.size - 1], to: c[0] }]
+    prove steps_of(a + c) == steps_of(a) + between + steps_of(c)
+    prove steps_of(b + d) == steps_of(b) + between + steps_of(d)
+  }
+}

@@ -1,6 +1,13 @@
 // All that a caller can do with an Extractor, and the ledger that comes of it.
 
-import ./ledger { Ledger }
+part sessions_twins
+
+import ../blocks { Dependence, Method, can_stand_in, stand_ins_join }
+import ../fairbits { Options }
+import ../health
+import ./ledger { Ledger, bits_from, is_alive, joined }
+import ./lists { picked }
+import ./twins { flipped, flipped_join }
 
 // `push` feeds in that many of the source's next symbols. `recover` is a reset that's only made if
 // a check has tripped. The calls are chosen beforehand, so they can't depend on the symbols.
