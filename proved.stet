@@ -1,8 +1,9 @@
 // Laws about several calls. This file is only here for its proofs, and users can't import it.
 
+import ./blocks { is_as_likely }
 import ./fairbits { Dependence, Extractor, Options, Stream, after_all }
 import ./proofs/ledger { Ledger }
-import ./proofs/sessions { Call, replayed }
+import ./proofs/sessions { Call, replayed, steered }
 
 // Pushing symbols in any chunks leaves the same bits and the same extractor, with its figures,
 // warnings and halt, as pushing them all at once.
@@ -50,4 +51,44 @@ pub fn session(
   }
 
   bits
+}
+
+// All outputs of the same length are exactly equally likely. Each input that gives one of them is
+// matched with an input of its own that's just as likely, and gives any other that's `wanted`. So
+// no output is likelier than another. By `session`'s claim, a ledger's bits are the real output.
+pub proof fn outputs_are_equally_likely(
+  dependence: Dependence,
+  options: Options,
+  calls: [Call],
+  symbols: [Int],
+  others: [Int],
+  wanted: [Bool],
+) {
+  spec start = Ledger { dependence, options }
+  spec outcome = replayed(start, calls, symbols)
+
+  require wanted.size == outcome.bits().size
+
+  spec partner = steered(start, calls, symbols, wanted, wanted.size)
+  claim is_permutation(partner, symbols) and is_as_likely(partner, symbols, dependence)
+  claim replayed(start, calls, partner).bits() == wanted
+  claim replayed(start, calls, partner).is_halted == outcome.is_halted
+  claim if others != symbols and replayed(start, calls, others).bits() == outcome.bits() {
+    steered(start, calls, others, wanted, wanted.size) != partner
+  }
+
+  sessions.steering_arrives(dependence, options, calls, symbols, wanted, wanted.size)
+  if others != symbols and replayed(start, calls, others).bits() == outcome.bits() {
+    sessions.steering_keeps_apart(dependence, options, calls, symbols, others, wanted, wanted.size)
+  }
+}
+
+// This is the ledger that `extract` claims to follow. So it's fair too, since an input and its
+// partner both trip a check or neither does.
+pub proof fn extract_is_a_session(dependence: Dependence, options: Options, symbols: [Int]) {
+  spec start = Ledger { dependence, options }
+  spec calls = [Call.push(symbols.size), Call.finish]
+  claim replayed(start, calls, symbols) == start.after_push(symbols).after_finish()
+
+  prove replayed(start, calls[..1], symbols) == start.after_push(symbols)
 }

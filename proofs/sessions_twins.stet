@@ -222,3 +222,80 @@ proof fn ends_keep_symbols(ledger: Ledger) {
   claim ledger.after_finish().symbols() == ledger.symbols()
   claim ledger.after_reset().symbols() == ledger.symbols()
 }
+
+// Goes from twin to twin, until the first `count` bits of the output are those that are wanted.
+pub spec fn steered(
+  start: Ledger,
+  calls: [Call],
+  symbols: [Int],
+  wanted: [Bool],
+  count: Int,
+) -> [Int] {
+  if count <= 0 { return symbols }
+  near = steered(start, calls, symbols, wanted, count - 1)
+  is_right = replayed(start, calls, near).bits().get(count - 1) == wanted.get(count - 1)
+  if is_right { near } else { twin(start, calls, near, count - 1) }
+}
+
+pub proof fn steering_arrives(
+  dependence: Dependence,
+  options: Options,
+  calls: [Call],
+  symbols: [Int],
+  wanted: [Bool],
+  count: Int,
+) {
+  spec start = Ledger { dependence, options }
+  spec ledger = replayed(start, calls, symbols)
+
+  require 0 <= count <= wanted.size, wanted.size == ledger.bits().size
+
+  spec other = steered(start, calls, symbols, wanted, count)
+  claim can_stand_in(other, symbols, dependence)
+  claim replayed(start, calls, other).bits() == wanted[..count] + ledger.bits()[count..]
+  claim replayed(start, calls, other).is_halted == ledger.is_halted
+
+  if count > 0 {
+    near = steered(start, calls, symbols, wanted, count - 1)
+    steering_arrives(dependence, options, calls, symbols, wanted, count - 1)
+    twins_are_fair(dependence, options, calls, near, count - 1)
+  }
+}
+
+pub proof fn steering_keeps_apart(
+  dependence: Dependence,
+  options: Options,
+  calls: [Call],
+  a: [Int],
+  b: [Int],
+  wanted: [Bool],
+  count: Int,
+) {
+  spec start = Ledger { dependence, options }
+  spec bits = replayed(start, calls, a).bits()
+
+  require 0 <= count <= wanted.size, wanted.size == bits.size
+  require a != b, replayed(start, calls, b).bits() == bits
+
+  claim steered(start, calls, a, wanted, count) != steered(start, calls, b, wanted, count)
+
+  if count > 0 {
+    steering_keeps_apart(dependence, options, calls, a, b, wanted, count - 1)
+    steering_arrives(dependence, options, calls, a, wanted, count - 1)
+    steering_arrives(dependence, options, calls, b, wanted, count - 1)
+    twins_are_fair(
+      dependence,
+      options,
+      calls,
+      steered(start, calls, a, wanted, count - 1),
+      count - 1,
+    )
+    twins_are_fair(
+      dependence,
+      options,
+      calls,
+      steered(start, calls, b, wanted, count - 1),
+      count - 1,
+    )
+  }
+}
