@@ -305,3 +305,118 @@ test "bytes are taken from the front, and never padded" {
   expect take_bytes(edit bits) == [0x82, 0xff] and spelled(bits) == "011"
   expect take_bytes(edit bits).is_empty() and spelled(bits) == "011"
 }
+
+// The health checks as README.md describes them, worked out afresh from all since the last reset.
+type PlainChecks {
+  limits: Limits,
+  seen: List<Int> = [],
+  window_start: Size = 0,
+  cuts: List<Int> = [0],  // Where each block began.
+  latest: [Warning?; 3] = [none, none, none],
+  cause: Warning? = none,
+}
+
+// How many of the last symbols have a shape.
+fn longest_ending(symbols: [Int], has_shape: fn([Int]) -> Bool) -> Size {
+  var size = 0
+  while size < symbols.size and has_shape(symbols.last_items(size + 1)) { size += 1 }
+  size
+}
+
+fn alternates(symbols: [Int]) -> Bool {
+  for at in 1..symbols.size {
+    if symbols[at] == symbols[at - 1] or symbols[at] != symbols[at % 2] { return false }
+  }
+
+  true
+}
+
+fn PlainChecks.see(edit self, symbol: Int) {
+  @seen.push(symbol)
+  run = longest_ending(@seen, ending => Set.of(ending).size == 1)
+  if run >= @limits.warn_run { @latest[0] = :stuck(symbol, run) }
+
+  swings = longest_ending(@seen, alternates)
+  if swings >= @limits.warn_run {
+    pair = @seen.last_items(2).sorted()
+    @latest[1] = :alternating(pair[0], pair[1], swings)
+  }
+}
+
+fn PlainChecks.end_block(edit self) {
+  last = @seen.last() else return
+  @cuts.push(@seen.size)
+  run = @cuts
+      .map(cut => @seen.size - cut)
+      .first_where(size => { @seen.last_items(size).all(symbol => symbol == last) })
+    else 0
+
+  if run >= @limits.halt_run {
+    @cause = :stuck(last, run)
+    return
+  }
+
+  window = copy @seen[@window_start..]
+  if window.size < @limits.window { return }
+  @window_start = @seen.size
+  for symbol in Set.of(window) {
+    count = window.count(other => other == symbol)
+    warning = Warning.lopsided(symbol, count, window.size)
+    if 100 * count > @limits.warn_percent * window.size { @latest[2] = warning }
+    if 100 * count > @limits.halt_percent * window.size { @cause = warning }
+  }
+}
+
+type Repeats = Int where 1 <= it <= 5
+
+// Above a half, two symbols can't both be over the limit.
+type Majority = Int where 50 <= it <= 100
+type Action = repeat(Face, Repeats) | alternate(Face, Face, Repeats) | finish | reset
+
+test "the warnings and the reason for a halt agree with a plain account" (
+  actions: List<Action>,
+  block_size: SmallBlock,
+  lengths: [SmallBlock; 3],
+  percents: [Majority; 2],
+) {
+  limits = Limits {
+    warn_run: lengths[0],
+    halt_run: lengths[1],
+    window: lengths[2],
+    warn_percent: percents[0],
+    halt_percent: percents[1],
+  }
+
+  var extractor = Extractor(:independent, Options { block_size, limits }), bits = List<Bool>()
+  var plain = PlainChecks { limits }, fed = 0, halted_after = 0
+  for action in actions {
+    var symbols = List<Int>()
+    match action {
+      :repeat(face, count) => symbols.grow_by(count, face)
+      :alternate(a, b, count) => for _ in 0..count { symbols.extend([Int(a), Int(b)]) }
+      :finish => {
+        extractor.finish(edit bits) catch _ {}
+        if plain.cause is none {
+          plain.end_block()
+          halted_after = fed
+        }
+      }
+      :reset => {
+        extractor.reset()
+        plain = PlainChecks { limits }
+      }
+    }
+
+    extractor.push(symbols, edit bits) catch _ {}
+    for symbol in symbols {
+      fed += 1
+      if plain.cause is not none { continue }
+      halted_after = fed
+      plain.see(symbol)
+      if plain.seen.size - plain.cuts[plain.cuts.size - 1] == block_size { plain.end_block() }
+    }
+
+    expect extractor.warnings() == plain.latest.filter_map(warning => warning)
+    expect extractor.halted == plain.cause.map(cause => Halted { cause, after: halted_after })
+  }
+}
