@@ -20,11 +20,7 @@ pub fn bits_of(block: [Int], dependence: Dependence, method: Method) -> List<Boo
   var bits = List<Bool>()
   match dependence {
     :independent => extract(block, method, edit bits)
-    :markov => for at, followers in free_followers(block) {
-      invariant bits == follower_bits(block, leaders_of(block)[..at], method)
-
-      extract(followers, method, edit bits)
-    }
+    :markov => for followers in free_followers(block) { extract(followers, method, edit bits) }
   }
 
   bits

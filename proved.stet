@@ -12,7 +12,7 @@ pub fn push_both_ways(start: Stream, chunks: [List<Int>]) -> (Stream, Stream) {
 
   var chunked = copy start, symbols = List<Int>()
   for at, chunk in chunks {
-    invariant symbols == chunks[..at].flat_map(each => each)
+    invariant symbols == chunks[..at].flat_map(each => each)  // So the one push has every chunk.
     invariant identical(after_all(start, symbols), some(chunked))
 
     chunked.extractor.push(chunk, edit chunked.bits) catch _ {}
@@ -89,6 +89,4 @@ pub proof fn extract_is_a_session(dependence: Dependence, options: Options, symb
   spec start = Ledger { dependence, options }
   spec calls = [Call.push(symbols.size), Call.finish]
   claim replayed(start, calls, symbols) == start.after_push(symbols).after_finish()
-
-  prove replayed(start, calls[..1], symbols) == start.after_push(symbols)
 }

@@ -146,9 +146,6 @@ proof fn plan_has_the_steps(block: [Int], leaders: [Int], method: Method, at: In
     plan_has_the_steps(block, rest, method, at)
     plan_is_sound(block, rest, method, at, last)
     order_twins_are_fair(free_of(block, last), method, last_at)
-    prove followers_of(block, last)
-      == free_of(block, last) + followers_of(block, last)[free_of(block, last).size..]
-    prove is_permutation(followers, followers_of(block, last))
     walks.redirecting_keeps_steps(twin_plan(block, rest, method, at), last, followers)
   }
 }
@@ -175,7 +172,6 @@ proof fn twin_is_walked(block: [Int], method: Method, at: Int) {
     followers_of(other, leader)
       == twin_followers(block, leader, method, at - follower_bits(block, leaders[..i], method).size)
   } by {
-    prove block.has(leader)
     plan_is_sound(block, leaders, method, at, leader)
   }
 }
@@ -190,13 +186,8 @@ proof fn followers_are_fair(block: [Int], other: [Int], leaders: [Int], method: 
     before = follower_bits(block, rest, method)
     free = free_of(block, last)
     last_at = at - before.size
-    prove every i in 0..=rest.size { rest[..i] == leaders[..i] }
     followers_are_fair(block, other, rest, method, at)
     order_twins_are_fair(free, method, last_at)
-    prove followers_of(other, last) == twin_followers(block, last, method, last_at)
-    prove free_of(other, last) == order_twin(free, method, last_at)
-    prove followers_of(block, last) == twin_followers(other, last, method, last_at)
-    flipped_join(before, order_bits(free, method), at)
   }
 }
 

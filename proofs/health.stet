@@ -91,10 +91,7 @@ proof fn runs_ignore_order(a: [[Int]], b: [[Int]], symbol: Int) {
   require a.size == b.size, every at in 0..a.size { is_permutation(a[at], b[at]) }
   claim run_of(a, symbol) == run_of(b, symbol)
 
-  if a.size > 0 {
-    permutation_count_of(a[a.size - 1], b[b.size - 1], symbol)
-    runs_ignore_order(earlier(a), earlier(b), symbol)
-  }
+  if a.size > 0 { runs_ignore_order(earlier(a), earlier(b), symbol) }
 }
 
 proof fn windows_ignore_order(a: [[Int]], b: [[Int]], limits: Limits) {

@@ -85,7 +85,6 @@ pub proof fn settling_moves_the_waiting(ledger: Ledger, is_used: Bool) {
   count = ledger.is_used.size
   marks = range_list(count, ledger.ended.size).map(_ => is_used)
   lists.picked_join(ledger.ended[..count], ledger.is_used, ledger.waiting(), marks, is_used)
-  prove ledger.ended[..count] + ledger.waiting() == ledger.ended
 }
 
 // A stuck source fills up the open block, and then makes whole blocks of one symbol until they

@@ -54,12 +54,8 @@ proof fn die_comes_apart(symbols: [Int], coin: [Bool], lower: [Int], upper: [Int
 
   middle = middle_of(symbols)
   halves_are_picked(symbols, middle)
-  permutation_count_of(coin, sides(symbols, middle), true)
-  permutation_count_of(coin, sides(symbols, middle), false)
   picking_undoes_merging(coin, upper, lower)
   picking_loses_nothing(other, coin)
-  picking_loses_nothing(symbols, sides(symbols, middle))
-  prove is_permutation(other, symbols)
   middle_ignores_order(other, symbols)
   prove every symbol in lower { symbol <= middle }
   prove every symbol in upper { symbol > middle }
@@ -70,9 +66,6 @@ proof fn die_comes_apart(symbols: [Int], coin: [Bool], lower: [Int], upper: [Int
 proof fn middle_ignores_order(a: [Int], b: [Int]) {
   require is_permutation(a, b)
   claim middle_of(a) == middle_of(b)
-
-  permutation_has_same_items(a, b)
-  prove lowest_of(a) == lowest_of(b) and highest_of(a) == highest_of(b)
 }
 
 proof fn halves_are_picked(symbols: [Int], middle: Int) {
@@ -116,8 +109,6 @@ proof fn coin_twins_are_fair(flips: [Bool], at: Int) {
       coin_twin(doubles, doubles_at),
     )
     coin_goes_together(flips, other)
-    flipped_join(bits, peres(unequal), at)
-    flipped_join(bits + peres(unequal), peres(doubles), at)
     prove flipped(flipped(bits, at), at) == bits
   }
 }

@@ -85,8 +85,6 @@ proof fn one_spelling(bits: [Bool], rank: Int, arrangements: Int) {
   claim 0 <= rank < arrangements and bits == place_in_group(rank, arrangements)
 
   if bits.size > 0 {
-    prove above(arrangements / 2, bits.size - 1) == above(arrangements, bits.size)
-    prove rank / 2 == followed_by(above(arrangements, bits.size) - 1, bits[..bits.size - 1])
     one_spelling(bits[..bits.size - 1], rank / 2, arrangements / 2)
   }
 }

@@ -19,7 +19,9 @@ pub proof fn twins_are_fair(symbols: [Int], at: Int) {
   back = twin(other, at)
   every_rank_is_taken(other, rank_of(symbols))
   prove is_permutation(back, symbols)
-  ranks_differ(back, symbols)
+
+  // It has the block's own rank, which no other rearrangement has.
+  if back != symbols { orders_are_apart(back, symbols) }
 }
 
 pub spec fn twin(symbols: [Int], at: Int) -> [Int] {
@@ -45,18 +47,7 @@ proof fn twin_ranks_are_fair(rank: Int, arrangements: Int, at: Int) {
 
   decreases arrangements
 
-  if has_bits(rank, arrangements) {
-    twin_ranks_are_fair(rank / 2, arrangements / 2, at)
-    prove other / 2 == twin_rank(rank / 2, arrangements / 2, at)
-  }
-}
-
-proof fn ranks_differ(a: [Int], b: [Int]) {
-  require is_permutation(a, b)
-  claim a == b or rank_of(a) != rank_of(b)
-
-  alike_ignores_order(a, b)
-  if a != b { orders_are_apart(a, b) }
+  if has_bits(rank, arrangements) { twin_ranks_are_fair(rank / 2, arrangements / 2, at) }
 }
 
 // The rearrangements cover all the orders and don't overlap, so each starts where the last ended.
@@ -70,13 +61,11 @@ proof fn every_rank_is_taken(symbols: [Int], rank: Int) {
 
   decreases rank
 
-  prove 0 <= rank * alike < all_orders(symbols.size)
   every_order_is_taken(symbols, rank * alike)
   alike_ignores_order(other, symbols)
   if rank > 0 {
     previous = arranged(symbols, (rank - 1) * alike)
     every_rank_is_taken(symbols, rank - 1)
-    alike_ignores_order(previous, symbols)
     orders_are_apart(previous, other)
   }
 }
@@ -116,6 +105,9 @@ proof fn every_order_is_taken(symbols: [Int], order: Int) {
       permutation_count_of(rest, symbols.without(at), last)
       below_ignores_order(rest, symbols.without(at), last)
       prove other == rest + [last]
+      prove is_permutation(symbols.without(at) + [last], symbols)
+      prove is_permutation(rest + [last], symbols.without(at) + [last])
+      prove is_permutation(other, symbols)
       prove other[..other.size - 1] == rest and all_orders(rest.size) == each
       prove rest.count_of(last) + 1 == equal and count_below(rest, last) == below
       prove orders_before(other) == orders_before(rest) * equal + each * below

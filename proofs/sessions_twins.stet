@@ -27,11 +27,8 @@ pub proof fn twins_are_fair(
   used_twins_are_fair(settled, ledger.is_used, dependence, options.method, at)
   prove ledger.ended == settled + ledger.waiting()
   prove symbols == joined(settled) + unsettled
-  prove joined(ledger.waiting()).is_prefix_of(unsettled)
-  prove other == joined(twins) + unsettled
   stand_ins_join(joined(twins), joined(settled), unsettled, unsettled, dependence)
 
-  prove joined(ended).is_prefix_of(other)
   prove rearranges(ended, ledger.ended)
   replays_agree(dependence, options, calls, symbols, other, ended)
   prove replayed(start, calls, other).ended[..ledger.is_used.size] == twins
@@ -144,7 +141,6 @@ proof fn replays_agree(
     } else {
       ends_agree(a, b, ended, other)
       ends_keep_symbols(a)
-      ends_keep_symbols(b)
     }
   }
 }
@@ -169,7 +165,6 @@ proof fn pushes_agree(
     b_before = b.after_push(b_chunk[..last])
     a_next = Ledger { ..a_before, open: a_before.open + [a_chunk[last]] }
     b_next = Ledger { ..b_before, open: b_before.open + [b_chunk[last]] }
-    prove b_next.symbols() == b.symbols() + b_chunk
     ends_agree(a_next, b_next, ended, other)
   }
 }
@@ -184,12 +179,9 @@ proof fn ends_agree(a: Ledger, b: Ledger, ended: [[Int]], other: [Int]) {
   if rearranges(ended, a.closed().ended) {
     count = a.ended.size
     prove rearranges(ended, a.ended) and is_permutation(ended[count], a.open)
-    prove ended == ended[..count] + [ended[count]] + ended[count + 1..]
-    prove (joined(b.ended) + ended[count]).is_prefix_of(other)
     prove b.open == ended[count]
-    prove b.closed().ended == ended[..count + 1]
     health.order_never_trips(b.closed().checked(), a.closed().checked(), a.options.limits)
-    prove is_alive(a.open) == is_alive(b.open)
+    prove is_alive(a.open) == is_alive(b.open)  // Nor does the order decide what's released.
   }
 }
 
@@ -203,7 +195,6 @@ proof fn feeds_in_order(dependence: Dependence, options: Options, calls: [Call],
     rest = calls[..calls.size - 1]
     before = replayed(start, rest, symbols)
     feeds_in_order(dependence, options, rest, symbols)
-    ends_keep_symbols(before)
     if call is :push(count) {
       push_keeps_symbols(before, next_chunk(symbols, before.symbols().size, count))
     }

@@ -84,9 +84,8 @@ pub proof fn any_plan_is_walked(block: [Int], plan: [Step]) {
   end = other[other.size - 1]
   walk_takes_steps(block[0], plan)
 
-  // A walk can only get stuck where the block ends.
   surplus_left(block, other, left, end)
-  prove block.last() == end
+  prove block.last() == end  // A walk can only get stuck where the block ends.
 
   prove every symbol in block { surplus(left, symbol) == 0 } by {
     surplus_left(block, other, left, symbol)
@@ -135,8 +134,6 @@ proof fn first_step(block: [Int], symbol: Int) {
   claim steps_of(block) == [Step { from: block[0], to: block[1] }] + steps_of(block[1..])
   claim followers_of(block, symbol)
     == (if block[0] == symbol { [block[1]] } else { [] }) + followers_of(block[1..], symbol)
-
-  prove steps_of(block) == [Step { from: block[0], to: block[1] }] + steps_of(block[1..])
 }
 
 proof fn walk_takes_steps(start: Int, plan: [Step]) {
@@ -163,7 +160,6 @@ proof fn walk_keeps_order(start: Int, plan: [Step], symbol: Int) {
     walk_keeps_order(plan[at].to, plan.without(at), symbol)
     first_step(path, symbol)
     prove path[1..] == walk(plan[at].to, plan.without(at))
-    prove plan == plan[..at] + [plan[at]] + plan[at + 1..]
     prove leaving(plan[..at], start).size == 0
     prove leaving(plan, symbol)
       == (if start == symbol { [plan[at].to] } else { [] }) + leaving(plan.without(at), symbol)
@@ -188,7 +184,6 @@ proof fn nothing_is_left(block: [Int], left: [Step]) {
         or leaving(left, symbol).last() == followers_of(rest, symbol).last()
     } by {
       first_step(block, symbol)
-      leaders_have_followers(rest, symbol)
     }
 
     nothing_is_left(rest, left)
@@ -196,7 +191,6 @@ proof fn nothing_is_left(block: [Int], left: [Step]) {
       first_step(block, block[0])
       leaders_have_followers(rest, block[0])
       prove followers_of(block, block[0]) == [block[1]]
-      prove left.count(step => step.to == block[1]) == 0
       prove not leaving(left, block[0]).has(block[1])
     }
   }
@@ -220,12 +214,10 @@ pub proof fn followers_decide(a: [Int], b: [Int]) {
   if a.size > 1 {
     first_step(a, a[0])
     first_step(b, a[0])
-    prove a[1] == b[1]
     prove every symbol in a[1..] {
       followers_of(a[1..], symbol) == followers_of(b[1..], symbol)
     } by {
       first_step(a, symbol)
-      first_step(b, symbol)
     }
 
     followers_decide(a[1..], b[1..])
@@ -242,8 +234,6 @@ pub proof fn same_steps_same_symbols(a: [Int], b: [Int]) {
     permutation_map(steps_of(a), steps_of(b), step => step.from)
     prove steps_of(a).map(step => step.from) == a_rest
     prove steps_of(b).map(step => step.from) == b_rest
-    prove is_permutation(a_rest, b_rest)
-    prove a == a_rest + [last] and b == b_rest + [last]
     faces_are_known(faces_of(a_rest), b_rest)
   }
 }
@@ -272,8 +262,6 @@ pub proof fn redirecting_keeps_steps(steps: [Step], leader: Int, followers: [Int
   require is_permutation(followers, leaving(steps, leader))
   claim is_permutation(redirected(steps, leader, followers), steps)
 
-  permutation_map(followers, leaving(steps, leader), to => Step { from: leader, to })
   prove leaving(steps, leader).map(to => Step { from: leader, to })
     == steps.filter(step => step.from == leader)
-  permutation_partition(steps, step => step.from != leader, step => step.from == leader)
 }
