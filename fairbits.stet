@@ -69,7 +69,8 @@ pub type Extractor {
   claim @block.size <= @yield.waiting
   claim if @halted is not none { @yield.waiting == 0 }
 
-  // It does just what its ledger says, whatever is called and in whatever order.
+  // It does just what its ledger says, whatever is called and in whatever order. proved.stet shows
+  // that what a ledger gives is fair.
   claim every pub method {
     if (old self).follows_ledger() { @follows_ledger() }
   }
@@ -162,6 +163,7 @@ pub fn Extractor.finish(edit self, edit bits: List<Bool>) fails Halted {
     if (old self).holds_only(constant) { @holds_only(constant) and bits == old bits }
   }
 
+  // The bits are those of the blocks that were used, and the checks keep their counts.
   claim if (old self).follows_ledger() {
     @ledger == (old @ledger).after_finish() and gave(old @ledger, @ledger, old bits, bits)
   }
@@ -224,19 +226,7 @@ fn Extractor.end_block(edit self, edit bits: List<Bool>) {
     @follows_ledger() and gave(old @ledger, @ledger, old bits, bits)
   }
 
-  proof settling_moves_the_waiting(@ledger.closed(), false)
-  proof settling_moves_the_waiting(@ledger, true)
-  prove @ledger.closed().checked() == @ledger.checked() + [@ledger.open]
-  prove @ledger.closed().waiting() == @ledger.waiting() + [@ledger.open]
-  prove @ledger.closed().used() == @ledger.used()
-  prove @ledger.settled(true).closed().used() == @ledger.settled(true).used()
-  prove @ledger.settled(true).closed().waiting() == [@ledger.open]
-  prove if not ledger.is_alive(@block) {
-    blocks.bits_from(@block, @dependence, @options.method).size == 0
-  } by {
-    blocks.constant_gives_nothing(@block, @dependence, @options.method)
-  }
-
+  proof ledger.ending_moves_blocks(@ledger)
   @ledger = proof_only(@ledger.after_block())
   if @monitor.check(@block) is some(cause) {
     @discard_waiting()
@@ -319,6 +309,7 @@ pub spec fn Extractor.follows_ledger(self) -> Bool {
   @has_ledger_so_far() and @block.size < @options.block_size
 }
 
+// The same, but also when the block has just filled up.
 spec fn Extractor.has_ledger_so_far(self) -> Bool {
   @dependence == @ledger.dependence
     and @options == @ledger.options

@@ -1,5 +1,5 @@
 // What an Extractor is proved to do. A ledger keeps every symbol that has been fed in, in blocks,
-// and says which of those blocks were used. It shares no code with the Extractor.
+// and says which of those blocks were used. It calls none of the Extractor's code.
 
 import ../blocks { Dependence, Method }
 import ../fairbits { Options }
@@ -85,6 +85,24 @@ pub proof fn settling_moves_the_waiting(ledger: Ledger, is_used: Bool) {
   count = ledger.is_used.size
   marks = range_list(count, ledger.ended.size).map(_ => is_used)
   lists.picked_join(ledger.ended[..count], ledger.is_used, ledger.waiting(), marks, is_used)
+}
+
+// Where the blocks go in each case of `after_block`.
+pub proof fn ending_moves_blocks(ledger: Ledger) {
+  spec closed = ledger.closed()
+  spec discarded = closed.settled(false)
+  spec released = ledger.settled(true).closed()
+  claim closed.checked() == ledger.checked() + [ledger.open]
+  claim closed.used() == ledger.used() and closed.waiting() == ledger.waiting() + [ledger.open]
+  claim discarded.used() == ledger.used() and discarded.waiting().size == 0
+  claim released.used() == ledger.used() + ledger.waiting() and released.waiting() == [ledger.open]
+  claim is_alive(ledger.open) or closed.held() == ledger.held()
+
+  settling_moves_the_waiting(closed, false)
+  settling_moves_the_waiting(ledger, true)
+  if not is_alive(ledger.open) {
+    blocks.constant_gives_nothing(ledger.open, ledger.dependence, ledger.options.method)
+  }
 }
 
 // A stuck source fills up the open block, and then makes whole blocks of one symbol until they

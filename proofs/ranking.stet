@@ -1,7 +1,7 @@
-// Why ranking is fair. A block has n! / (c1! c2! …) rearrangements, where each c counts one symbol.
+// What ranking gives. A block has n! / (c1! c2! …) rearrangements, where each c counts one symbol.
 // Writing that number as a sum of powers of two leaves room for exactly that many outputs, if a
 // power 2^k stands for all the outputs of k bits. The law below says that each rearrangement gets
-// one of those outputs to itself, so every one of them is given exactly once.
+// one of those outputs to itself, and ranking_twins.stet shows that none of them is left out.
 
 part of ranking
 

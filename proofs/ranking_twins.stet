@@ -105,9 +105,7 @@ proof fn every_order_is_taken(symbols: [Int], order: Int) {
       permutation_count_of(rest, symbols.without(at), last)
       below_ignores_order(rest, symbols.without(at), last)
       prove other == rest + [last]
-      prove is_permutation(symbols.without(at) + [last], symbols)
-      prove is_permutation(rest + [last], symbols.without(at) + [last])
-      prove is_permutation(other, symbols)
+      moved_to_the_end(symbols, at, rest)
       prove other[..other.size - 1] == rest and all_orders(rest.size) == each
       prove rest.count_of(last) + 1 == equal and count_below(rest, last) == below
       prove orders_before(other) == orders_before(rest) * equal + each * below
@@ -116,6 +114,11 @@ proof fn every_order_is_taken(symbols: [Int], order: Int) {
       scaled(within + 1, orders_before(rest) + orders_alike(rest), equal)
     }
   }
+}
+
+proof fn moved_to_the_end(symbols: [Int], at: Int, rest: [Int]) {
+  require 0 <= at < symbols.size, is_permutation(rest, symbols.without(at))
+  claim is_permutation(rest + [symbols[at]], symbols)
 }
 
 spec fn nth_lowest(symbols: [Int], n: Int) -> Int { ascending(symbols).get(n) else 0 }
