@@ -73,21 +73,45 @@ bias the bits. So a source that sticks briefly and recovers gets a warning, but 
 given out. Read the warnings.
 
 ## What's proved
-- Pushing symbols in any chunks gives the same bits, figures, warnings and halt as one push.
-- A source that only ever shows one symbol gives no bits.
+These hold for both methods and both declarations, with any symbols, block size and limits.
+
+- **All outputs of the same length are exactly equally likely,** even when checks trip. That covers
+  `extract`, and any series of pushes, finishes and resets that's chosen beforehand, including
+  resets that are only made if the output has halted.
+- The bits given out are those of the blocks that were used, in order, each read by Elias's or
+  Peres's definition. Discarded and waiting symbols give none.
+- A check trips exactly when whole blocks reach `halt_run` or exceed `halt_percent`, and the order
+  of the symbols within a block can't change that. A reset keeps your limits, and a finish keeps the
+  checks' counts. `Limits.never_halt()` never halts.
 - After a check trips, `push` and `finish` fail and give no bits until a reset.
-- Once a source sticks, pushing more of that symbol never counts the block in which it stuck as
-  used. That the bits come only from used symbols is tested.
-- Each symbol fed is counted as used, waiting or discarded, and the count of bits is exact.
-- Ranking gives each rearrangement of a block a different output, and gives k bits only if 2^k is
-  one of the powers of two that add up to n!/(c1! c2! …). That's the textbook count of the
-  rearrangements, from which it follows, on paper, that each output of that length comes just once.
+- Once a source sticks, pushing more of that symbol gives no bits from the block in which it stuck,
+  or from any later one. A check has tripped by the time that you've pushed `halt_run` of them and
+  two blocks more. A `finish` before then does give out that block's bits.
+- A source that only ever shows one symbol gives no bits.
+- Pushing symbols in any chunks gives the same bits, figures, warnings and halt as one push.
+- Each symbol fed is counted as used, waiting or discarded, and those counts and the count of bits
+  are exact.
+- `take_bytes` loses and repeats no bit, and puts each byte's first bit highest.
+
+### Where the proofs stop
+- The prover doesn't deal in probabilities. It shows that each input that gives one output has a
+  partner of its own that gives any other of that length. The partner has the same symbols, and
+  under `:markov` the same first symbol and the same steps from one symbol to the next. That such
+  inputs are equally likely is what your declaration means, and nothing checks that it's true.
+- They're about calls that return. Indexes and sums that aren't proved safe are checked at run time,
+  and so are the ranges of the options.
+- They rely on the claims of Stet's own libraries, such as its big numbers.
+
+The fairness law is `outputs_are_equally_likely`, in proved.stet. It's about the ledger in
+proofs/ledger.stet, which the Extractor is proved to follow, and proofs/twins.stet gives the idea.
 
 ## What's only tested
-- **The fairness of the whole output.** For both methods and both declarations, the tests try every
-  input of several lengths, up to 14 coin flips or 8 rolls of a small die, including those that
-  trip a check. They count exactly, in a way that covers every bias at once. Longer blocks are
-  compared with the textbook definitions of both methods, and get a chi-square test.
-- When the checks warn and trip, and the packing of bytes.
+- When a warning is given and what it says, and what `halted` reports. They're compared with a
+  plain account of the checks, over generated calls and limits.
+- That the defaults are those given above.
+- How many bits a die gives for each roll, and `bits_per_symbol()`.
+- That blocks of 65,536 symbols are extracted without a panic.
 
-Indexes and sums that aren't proved safe are checked at run time.
+As a check on the claims themselves, the tests also count fairness exactly over every input of
+several lengths, up to 14 coin flips or 8 rolls of a small die, and give long outputs a chi-square
+test.
