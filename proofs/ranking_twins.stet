@@ -18,7 +18,6 @@ pub proof fn twins_are_fair(symbols: [Int], at: Int) {
 
   back = twin(other, at)
   every_rank_is_taken(other, rank_of(symbols))
-  prove is_permutation(back, symbols)
 
   // It has the block's own rank, which no other rearrangement has.
   if back != symbols { orders_are_apart(back, symbols) }
@@ -110,8 +109,6 @@ proof fn every_order_is_taken(symbols: [Int], order: Int) {
       prove rest.count_of(last) + 1 == equal and count_below(rest, last) == below
       prove orders_before(other) == orders_before(rest) * equal + each * below
       prove orders_alike(other) == orders_alike(rest) * equal
-      scaled(orders_before(rest), within, equal)
-      scaled(within + 1, orders_before(rest) + orders_alike(rest), equal)
     }
   }
 }

@@ -178,7 +178,6 @@ proof fn ends_agree(a: Ledger, b: Ledger, ended: [[Int]], other: [Int]) {
 
   if rearranges(ended, a.closed().ended) {
     count = a.ended.size
-    prove rearranges(ended, a.ended) and is_permutation(ended[count], a.open)
     prove b.open == ended[count]
     health.order_never_trips(b.closed().checked(), a.closed().checked(), a.options.limits)
     prove is_alive(a.open) == is_alive(b.open)  // Nor does the order decide what's released.

@@ -87,6 +87,7 @@ pub proof fn any_plan_is_walked(block: [Int], plan: [Step]) {
   surplus_left(block, other, left, end)
   prove block.last() == end  // A walk can only get stuck where the block ends.
 
+  // So as many of the untaken steps leave each symbol as reach it.
   prove every symbol in block { surplus(left, symbol) == 0 } by {
     surplus_left(block, other, left, symbol)
   }
