@@ -77,6 +77,16 @@ test "a stream stays fair across a finish and a reset" {
   )
 }
 
+test "the bits stay fair for a caller who acts on the reason for a halt" {
+  // Two faces can each have three of a window's six symbols, which is over this limit.
+  limits = Limits { halt_percent: 40, window: 6 }
+  options = Options { method: each(Method.all), block_size: 2, limits }
+  expect is_fair(all_inputs(3, 6), symbol_counts, input => {
+    found = outcome([input], :independent, options)
+    if found.halted?.cause is some(:lopsided(0, _, _)) { [] } else { found.bits }
+  })
+}
+
 // Pearson's statistic. For fair bytes it's near 255, and over 400 once in about 60 million tries.
 fn chi_square(take bits: List<Bool>) -> F64 {
   bytes = take_bytes(edit bits)

@@ -32,6 +32,13 @@ test "a window halts when one symbol has more than its share" {
   expect first_halt("12341234 55555551", limits) == :lopsided(5, 7, 8)
 }
 
+test "of two symbols that tie in a window, the lower is named whichever came first" {
+  limits = Limits { warn_percent: 30, halt_percent: 40, window: 4 }
+  block = each("1122", "2211")
+  expect first_halt(block, limits) == :lopsided(1, 2, 4)
+  expect warnings_after(block, limits) == [:lopsided(1, 2, 4)]
+}
+
 test "halting can be turned off" {
   expect first_halt("7".repeat(1000), Limits.never_halt()) is none
 }
