@@ -97,13 +97,13 @@ fn Streaks.add(edit self, symbol: Int) {
 
 // Takes in the next block, and returns a reason to halt if there is one.
 //
-// Whether it halts must depend only on how often each symbol is in each block. If the order
-// mattered, some arrangements of a block would be withheld, and the bits of the rest be biased.
+// Whether it halts, and why, must depend only on how often each symbol is in each block. If the
+// order mattered, some arrangements of a block would be singled out, and the rest give biased bits.
 pub fn Monitor.check(edit self, block: [Int]) -> Warning? {
   spec blocks = old @checked + [block]
   claim if (old self).has_counted(old @checked, old @limits) {
     match result {
-      some(cause) => trips(blocks, old @limits) and is_true_of(cause, blocks, old @limits)
+      some(cause) => trips(blocks, old @limits) and is_cause_of(cause, blocks, old @limits)
       none => not trips(blocks, old @limits) and @has_counted(blocks, old @limits)
     }
   }

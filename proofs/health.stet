@@ -38,6 +38,11 @@ spec fn unless_full(window: [Int], limits: Limits) -> [Int] {
 
 spec fn earlier(blocks: [[Int]]) -> [[Int]] { blocks[..max(blocks.size - 1, 0)] }
 
+// Whether this is the one reason to give when the last of these blocks trips a check.
+pub spec fn is_cause_of(cause: Warning, blocks: [[Int]], limits: Limits) -> Bool {
+  is_true_of(cause, blocks, limits) and (cause is :stuck(_, _)) == is_stuck(blocks, limits)
+}
+
 // Whether a reason to halt tells the truth about these blocks.
 spec fn is_true_of(cause: Warning, blocks: [[Int]], limits: Limits) -> Bool {
   window = window_of(blocks, limits)
@@ -47,6 +52,15 @@ spec fn is_true_of(cause: Warning, blocks: [[Int]], limits: Limits) -> Bool {
     :lopsided(symbol, count, size) => count == window.count_of(symbol)
       and size == window.size
       and count * 100 > size * limits.halt_percent
+      and is_commonest(symbol, window)
+  }
+}
+
+// Of symbols that tie, only the lowest counts.
+spec fn is_commonest(symbol: Int, window: [Int]) -> Bool {
+  every other in window {
+    window.count_of(other) < window.count_of(symbol)
+      or (window.count_of(other) == window.count_of(symbol) and other >= symbol)
   }
 }
 
@@ -78,6 +92,26 @@ spec fn is_tally(counts: Map<Int, Int>, symbols: [Int]) -> Bool {
 pub proof fn order_never_trips(a: [[Int]], b: [[Int]], limits: Limits) {
   require a.size == b.size, every at in 0..a.size { is_permutation(a[at], b[at]) }
   claim trips(a, limits) == trips(b, limits)
+
+  windows_ignore_order(a, b, limits)
+  if a.last() is some(last) and last.size > 0 {
+    runs_ignore_order(a, b, last[0])
+    runs_ignore_order(a, b, b[b.size - 1][0])
+    prove is_stuck(a, limits) == is_stuck(b, limits)
+  }
+}
+
+// Nor can the reason for a halt, so it says nothing about the bits that were given out.
+pub proof fn order_never_changes_the_cause(
+  a: [[Int]],
+  b: [[Int]],
+  limits: Limits,
+  a_cause: Warning,
+  b_cause: Warning,
+) {
+  require a.size == b.size, every at in 0..a.size { is_permutation(a[at], b[at]) }
+  require is_cause_of(a_cause, a, limits), is_cause_of(b_cause, b, limits)
+  claim a_cause == b_cause
 
   windows_ignore_order(a, b, limits)
   if a.last() is some(last) and last.size > 0 {
