@@ -28,6 +28,6 @@
 - A reset discards the waiting symbols even if nothing had halted, and clears the warnings. The
   yield figures carry on.
 - If two symbols tie as a window's commonest, which takes a limit below 50%, a `:lopsided` warning
-  names just one of them.
+  or halt names the lower one.
 - Under `:markov` each block stands alone, so a block of fewer than four symbols gives no bits.
 - `take_bytes` puts a byte's first bit highest.

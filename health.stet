@@ -151,7 +151,10 @@ fn Monitor.check_window(edit self, block: [Int]) -> Warning? {
   window = replace(edit @counted, 0)
   counts = @counts.entry_list()
   @counts.clear()
-  commonest = counts.max_by(entry => entry.value) else panic("a full window has symbols")
+
+  // The counts are in the order that their symbols first came, which mustn't decide a tie.
+  commonest =
+    counts.min_by(entry => (-entry.value, entry.key)) else panic("a full window has symbols")
   prove if is_counted { commonest.value == (before + block).count_of(commonest.key) }
   prove if is_counted {
     every symbol in before + block { (before + block).count_of(symbol) <= commonest.value }
