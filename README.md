@@ -83,6 +83,8 @@ These hold for both methods and both declarations, with any symbols, block size 
 - A check trips exactly when whole blocks reach `halt_run` or exceed `halt_percent`, and the order
   of the symbols within a block can't change that. A reset keeps your limits, and a finish keeps the
   checks' counts. `Limits.never_halt()` never halts.
+- `halted`, and the failure of any call, say truly which check tripped, on what counts and after how
+  many symbols. The order of the symbols within a block can't change that either.
 - After a check trips, `push` and `finish` fail and give no bits until a reset.
 - Once a source sticks, pushing more of that symbol gives no bits from the block in which it stuck,
   or from any later one. A check has tripped by the time that you've pushed `halt_run` of them and
@@ -106,8 +108,8 @@ The fairness law is `outputs_are_equally_likely`, in proved.stet. It's about the
 proofs/ledger.stet, which the Extractor is proved to follow, and proofs/twins.stet gives the idea.
 
 ## What's only tested
-- When a warning is given and what it says, and what `halted` reports. They're compared with a
-  plain account of the checks, over generated calls and limits.
+- When a warning is given and what it says. That's compared with a plain account of the checks,
+  over generated calls and limits.
 - That the defaults are those given above.
 - How many bits a die gives for each roll, and `bits_per_symbol()`.
 - That blocks of 65,536 symbols are extracted without a panic.

@@ -97,6 +97,7 @@ pub fn Extractor.new(dependence: Dependence, options: Options = Options {}) -> E
 // bits that were ready before then are still appended, and the remaining symbols are discarded.
 pub fn Extractor.push(edit self, symbols: [Int], edit bits: List<Bool>) fails Halted {
   claim fails == (@halted is not none)
+  claim if fails Halted(reported) { reported == @halted }
   claim if old @halted is not none { bits == old bits }
   claim @yield.fed == old @yield.fed + symbols.size
   claim was_appended(old bits, bits, @yield.bits - old @yield.bits)
@@ -156,6 +157,7 @@ pub fn Extractor.push(edit self, symbols: [Int], edit bits: List<Bool>) fails Ha
 // a new block. Choose when to finish without looking at the symbols, or the choice biases the bits.
 pub fn Extractor.finish(edit self, edit bits: List<Bool>) fails Halted {
   claim fails == (@halted is not none)
+  claim if fails Halted(reported) { reported == @halted }
   claim if fails { bits == old bits } else { @yield.waiting == 0 }
   claim @yield.fed == old @yield.fed
   claim was_appended(old bits, bits, @yield.bits - old @yield.bits)
@@ -273,6 +275,7 @@ pub fn extract(symbols: [Int], dependence: Dependence, options: Options = Option
   // It's a push and a finish, and only fails if they trip a check.
   spec expected = Ledger { dependence, options }.after_push(symbols).after_finish()
   claim fails == expected.is_halted
+  claim if fails Halted(reported) { expected.explains(reported) }
   claim if succeeds { result.bits == expected.bits() }
 
   var extractor = Extractor(dependence, options), bits = List<Bool>()
@@ -320,6 +323,7 @@ spec fn Extractor.has_ledger_so_far(self) -> Bool {
     and @yield.used == joined(@ledger.used()).size
     and @yield.waiting == joined(@ledger.waiting()).size + @block.size
     and @yield.bits == @ledger.bits().size
+    and (if @halted is some(halted) { @ledger.explains(halted) })
     and (@ledger.is_halted or @monitor.has_counted(@ledger.checked(), @options.limits))
 }
 

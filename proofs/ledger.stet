@@ -2,7 +2,7 @@
 // and says which of those blocks were used. It calls none of the Extractor's code.
 
 import ../blocks { Dependence, Method }
-import ../fairbits { Options }
+import ../fairbits { Halted, Options }
 import ../health
 import ./lists { picked }
 
@@ -27,6 +27,12 @@ pub spec fn Ledger.checked(self) -> [[Int]] { @ended[@forgotten..] }
 // The bits that have been given out, and those that are held back.
 pub spec fn Ledger.bits(self) -> [Bool] { bits_from(@used(), @dependence, @options.method) }
 pub spec fn Ledger.held(self) -> [Bool] { bits_from(@waiting(), @dependence, @options.method) }
+
+// Whether this is what to report of a ledger that has halted. No block has ended since it did.
+pub spec fn Ledger.explains(self, halted: Halted) -> Bool {
+  health.is_cause_of(halted.cause, @checked(), @options.limits)
+    and halted.after == joined(@ended).size
+}
 
 pub spec fn Ledger.after_push(self, symbols: [Int]) -> Ledger {
   last = symbols.last() else return self
