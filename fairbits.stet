@@ -100,6 +100,7 @@ pub fn Extractor.push(edit self, symbols: [Int], edit bits: List<Bool>) fails Ha
   claim if fails Halted(reported) { reported == @halted }
   claim if old @halted is not none { bits == old bits }
   claim @yield.fed == old @yield.fed + symbols.size
+  claim if succeeds { @yield.discarded == old @yield.discarded }
   claim was_appended(old bits, bits, @yield.bits - old @yield.bits)
   claim every constant: Int {
     if (old self).holds_only(constant) and symbols.all(symbol => symbol == constant) {
@@ -160,6 +161,7 @@ pub fn Extractor.finish(edit self, edit bits: List<Bool>) fails Halted {
   claim if fails Halted(reported) { reported == @halted }
   claim if fails { bits == old bits } else { @yield.waiting == 0 }
   claim @yield.fed == old @yield.fed
+  claim if succeeds { @yield.discarded == old @yield.discarded }
   claim was_appended(old bits, bits, @yield.bits - old @yield.bits)
   claim every constant: Int {
     if (old self).holds_only(constant) { @holds_only(constant) and bits == old bits }
@@ -268,8 +270,10 @@ pub fn extract(symbols: [Int], dependence: Dependence, options: Options = Option
     fails Halted {
   // A constant source gives no bits.
   claim if succeeds and symbols.all(symbol => symbol == symbols[0]) { result.bits.is_empty() }
+
+  // Every symbol is used.
   claim if succeeds {
-    result.yield.fed == symbols.size and result.yield.bits == result.bits.size
+    result.yield == Yield { fed: symbols.size, used: symbols.size, bits: result.bits.size }
   }
 
   // It's a push and a finish, and only fails if they trip a check.
