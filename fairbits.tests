@@ -141,6 +141,24 @@ test "chunks don't change the outcome" (
   expect outcome(chunks, dependence, options) == outcome([whole], dependence, options)
 }
 
+test "extract reports what a push and a finish do" (
+  faces: List<Face>,
+  dependence: Dependence,
+  method: Method,
+  block_size: SmallBlock,
+) {
+  limits = each(short_runs, small_windows, Limits { warn_run: 2, warn_percent: 0, window: 2 })
+  options = Options { method, block_size, limits }
+  symbols = faces.map(face => Int(face))
+  Outcome { bits, yield, halted, warnings } = outcome([symbols], dependence, options)
+  found = extract(symbols, dependence, options) catch reported {
+    expect reported == halted
+    return
+  }
+
+  expect halted is none and found == Extraction { bits, yield, warnings }
+}
+
 test "a constant source gives no bits" (
   symbol: Int,
   count: u8,
@@ -369,7 +387,9 @@ fn PlainChecks.end_block(edit self) {
   window = copy @seen[@window_start..]
   if window.size < @limits.window { return }
   @window_start = @seen.size
-  for symbol in Set.of(window) {
+
+  // The last symbol that's over a limit is named: the commonest, and of those the lowest.
+  for symbol in window.sorted_by(face => (window.count(other => other == face), -face)) {
     count = window.count(other => other == symbol)
     warning = Warning.lopsided(symbol, count, window.size)
     if 100 * count > @limits.warn_percent * window.size { @latest[2] = warning }
@@ -378,13 +398,13 @@ fn PlainChecks.end_block(edit self) {
 }
 
 type Repeats = Int where 1 <= it <= 5
-
-// Above a half, two symbols can't both be over the limit.
 type Majority = Int where 50 <= it <= 100
 type Action = repeat(Face, Repeats) | alternate(Face, Face, Repeats) | finish | reset
 
 test "the warnings and the reason for a halt agree with a plain account" (
   actions: List<Action>,
+  dependence: Dependence,
+  method: Method,
   block_size: SmallBlock,
   lengths: [SmallBlock; 3],
   percents: [Majority; 2],
@@ -393,11 +413,12 @@ test "the warnings and the reason for a halt agree with a plain account" (
     warn_run: lengths[0],
     halt_run: lengths[1],
     window: lengths[2],
-    warn_percent: percents[0],
-    halt_percent: percents[1],
+    // Below a half, several symbols can be over the limit.
+    warn_percent: percents[0] - each(0, 50),
+    halt_percent: percents[1] - each(0, 50),
   }
 
-  var extractor = Extractor(:independent, Options { block_size, limits }), bits = List<Bool>()
+  var extractor = Extractor(dependence, Options { method, block_size, limits }), bits = List<Bool>()
   var plain = PlainChecks { limits }, fed = 0, halted_after = 0
   for action in actions {
     var symbols = List<Int>()
