@@ -42,6 +42,10 @@ fn main() {
 The first three fail with `Halted` when a health check has tripped. demo/main.stet shows how to
 recover. Don't choose when to finish or reset by looking at the symbols, since that biases the bits.
 
+A halt discards the rest of its chunk. So if you reset whenever a push fails, your chunks decide
+where each reset falls, and that changes the bits. To avoid it, reset and then push the chunk's last
+`extractor.yield.fed - halted.after` symbols again. The figures count those as fed twice.
+
 ## Options
 `method` is `:rank`, the default, which ranks each block among all its rearrangements (Elias), or
 `:peres`, which pairs symbols up repeatedly. For a Markov source, either is applied to the followers
@@ -59,6 +63,9 @@ Markov source many times its square. These figures for fair sources are from ben
 | 256 faces, Markov | 256 | 0.10, 99 ns | 0.10, 55 ns |
 | 256 faces, Markov | 65,536 | 6.11, 70 ns | 4.32, 122 ns |
 
+The time that `:rank` takes for a block grows with at least the square of its size, to some 20
+seconds for 262,144 rolls. For blocks that large, use `:peres`.
+
 `limits` sets the health checks. Loosen them for a source that's very biased by nature, or pass
 `Limits.never_halt()`.
 
@@ -70,7 +77,8 @@ Markov source many times its square. These figures for fair sources are from ben
 
 Only counts in whole blocks can halt the output, because halting on the symbols' order would itself
 bias the bits. So a source that sticks briefly and recovers gets a warning, but its bits are still
-given out. Read the warnings.
+given out. So are those of a source that sticks shortly before a `finish`, or near the end of what
+you give `extract`. Such bits can be far from even, so read the warnings.
 
 ## What's proved
 These hold for both methods and both declarations, with any symbols, block size and limits.
@@ -88,9 +96,11 @@ These hold for both methods and both declarations, with any symbols, block size 
 - After a check trips, `push` and `finish` fail and give no bits until a reset.
 - Once a source sticks, pushing more of that symbol gives no bits from the block in which it stuck,
   or from any later one. A check has tripped by the time that you've pushed `halt_run` of them and
-  two blocks more. A `finish` before then does give out that block's bits.
+  two blocks more. A `finish` before then, like the one that ends `extract`, does give out that
+  block's bits.
 - A source that only ever shows one symbol gives no bits.
-- Pushing symbols in any chunks gives the same bits, figures, warnings and halt as one push.
+- Pushing symbols in any chunks, with no finish or reset between them, gives the same bits, figures,
+  warnings and halt as one push.
 - Each symbol fed is counted as used, waiting or discarded, and those counts and the count of bits
   are exact.
 - `take_bytes` loses and repeats no bit, and puts each byte's first bit highest.
@@ -110,6 +120,7 @@ proofs/ledger.stet, which the Extractor is proved to follow, and proofs/twins.st
 ## What's only tested
 - When a warning is given and what it says. That's compared with a plain account of the checks,
   over generated calls and limits.
+- That chunks don't change the bits if you push the rest of a chunk again after each halt.
 - That the defaults are those given above.
 - How many bits a die gives for each roll, and `bits_per_symbol()`.
 - That blocks of 65,536 symbols are extracted without a panic.

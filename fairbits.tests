@@ -141,6 +141,49 @@ test "chunks don't change the outcome" (
   expect outcome(chunks, dependence, options) == outcome([whole], dependence, options)
 }
 
+// Resets at each halt, and goes on from the symbol after the one that tripped the check.
+fn resumed(chunks: [List<Int>], dependence: Dependence, options: Options) -> List<Bool> {
+  var extractor = Extractor(dependence, options), bits = List<Bool>()
+  for chunk in chunks {
+    var left = chunk.size
+    while left > 0 {
+      rest = chunk.last_items(left)
+      left = 0
+      extractor.push(rest, edit bits) catch halted {
+        left = extractor.yield.fed - halted.after
+        extractor.reset()
+      }
+    }
+  }
+
+  extractor.finish(edit bits) catch _ {}
+  bits
+}
+
+test "chunks don't change the bits of a caller who resumes from where each halt came" (
+  faces: List<List<Face>>,
+  dependence: Dependence,
+  method: Method,
+  block_size: SmallBlock,
+) {
+  options = Options { method, block_size, limits: each(short_runs, small_windows) }
+  chunks = faces.map(chunk => chunk.map(face => Int(face))) + [List.filled(20, 0), digits("0120")]
+  whole = chunks.flat_map(chunk => chunk)
+  expect resumed(chunks, dependence, options) == resumed([whole], dependence, options)
+}
+
+test "a halt discards the rest of its chunk, so where the chunk ends decides what a reset saves" {
+  symbols = digits("1111" + "0110")
+  (cut, expected) = each((4, "10"), (8, ""))
+  var extractor = Extractor(:independent, Options { block_size: 4, limits: short_runs })
+  var bits = List<Bool>()
+  expect extractor.push(symbols[..cut], edit bits) fails Halted { after: 4, .. }
+  extractor.reset()
+  extractor.push(symbols[cut..], edit bits)
+  extractor.finish(edit bits)
+  expect spelled(bits) == expected
+}
+
 test "extract reports what a push and a finish do" (
   faces: List<Face>,
   dependence: Dependence,
@@ -200,6 +243,19 @@ test "a source that sticks for good gives no bits from the block in which it stu
   sound_blocks = alive[..alive.size - alive.size % block_size]
   expect found.yield.used <= sound_blocks.size
   expect found.bits == extract(alive[..found.yield.used], dependence, options).bits
+}
+
+test "an input that ends soon after its source sticks gets a warning, but still gives those bits" {
+  symbols = rolls(1, [1.0, 1.0, 1.0], 100) + List.filled(219, 7)
+  found = extract(symbols, :independent)
+  expect found.yield.used == symbols.size and found.warnings == [:stuck(7, 219)]
+
+  // One more symbol makes a last block that reaches the limit.
+  expect extract(symbols + [7], :independent) fails Halted { cause: :stuck(7, 64), after: 320 }
+
+  var extractor = Extractor(:independent), bits = List<Bool>()
+  extractor.push(symbols, edit bits)
+  expect bits.is_empty()
 }
 
 test "a source that sticks after a reset has discarded blocks gives no bits from that block either" {
