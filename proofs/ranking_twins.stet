@@ -98,10 +98,8 @@ proof fn every_order_is_taken(symbols: [Int], order: Int) {
     if symbols.find(last) is some(at) {
       within = (order - each * below) / equal
       prove each * below <= order < each * (below + equal)
-      prove 0 <= within < each
       rest = arranged(symbols.without(at), within)
       every_order_is_taken(symbols.without(at), within)
-      permutation_count_of(rest, symbols.without(at), last)
       below_ignores_order(rest, symbols.without(at), last)
       prove other == rest + [last]
       moved_to_the_end(symbols, at, rest)

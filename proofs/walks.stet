@@ -89,7 +89,7 @@ pub proof fn any_plan_is_walked(block: [Int], plan: [Step]) {
 
   // So as many of the untaken steps leave each symbol as reach it.
   prove every symbol in block { surplus(left, symbol) == 0 } by {
-    surplus_left(block, other, left, symbol)
+    surplus_left(block, other, left, symbol)  // It is zero because both walks have the same end.
   }
 
   prove every symbol in block {
