@@ -370,6 +370,38 @@ test "each usual limit is met at its edge, and not before" {
   expect extract(with_zeros(99)[1..], :independent) succeeds
 }
 
+// What a user is told about a whole input, with the defaults.
+fn told(symbols: [Int]) -> List<Text> {
+  extract(symbols, :independent).warnings.map(warning => "{warning}")
+}
+
+const mostly_sixes = digits(("6".repeat(19) + "1").repeat(4) + "6".repeat(19))
+
+test "an input that doesn't fill a window is still called lopsided" {
+  expect extract(mostly_sixes, :independent).bits.size == 20
+  expect told(mostly_sixes) == ["the source showed 6 for 95 of 99 symbols"]
+}
+
+test "a short input needs half a window, and more than the usual share, to be called lopsided" {
+  symbols = digits(("6".repeat(19) + "123451").repeat(2))
+  expect told(symbols) == ["the source showed 6 for 38 of 50 symbols"]
+  expect told(symbols[..49]).is_empty()
+  expect told([2] + symbols[1..]).is_empty()
+}
+
+test "a window that a finish has judged keeps its counts, and can still halt once it's full" {
+  var extractor = Extractor(:independent), bits = List<Bool>()
+  extractor.push(mostly_sixes, edit bits)
+  extractor.finish(edit bits)
+  expect bits == extract(mostly_sixes, :independent).bits
+  expect extractor.warnings() == [:lopsided(6, 95, 99)]
+
+  extractor.push([6], edit bits)
+  expect extractor.finish(edit bits) fails Halted { .. }
+  expect extractor.halted.map(halted => "{halted}")
+    == "output halted after 100 symbols: the source showed 6 for 96 of 100 symbols"
+}
+
 test "a loaded die gives most of its entropy, and no more" {
   // This die has 2.161 bits a roll.
   symbols = rolls(1, [5.0, 1.0, 1.0, 1.0, 1.0, 1.0], 10_240)
