@@ -172,6 +172,11 @@ pub fn Extractor.finish(edit self, edit bits: List<Bool>) fails Halted {
     @ledger == (old @ledger).after_finish() and gave(old @ledger, @ledger, old bits, bits)
   }
 
+  // The input doesn't end on a lopsided window without a warning, even if that window isn't full.
+  claim if (old self).follows_ledger() and succeeds {
+    health.reports_window(@warnings(), @ledger.checked(), @options.limits)
+  }
+
   if @halted is none { @end_block(edit bits) }
   if @halted is some(halted) { fail halted }
   proof settling_moves_the_waiting(@ledger, true)
@@ -281,6 +286,9 @@ pub fn extract(symbols: [Int], dependence: Dependence, options: Options = Option
   claim fails == expected.is_halted
   claim if fails Halted(reported) { expected.explains(reported) }
   claim if succeeds { result.bits == expected.bits() }
+  claim if succeeds {
+    health.reports_window(result.warnings, expected.checked(), options.limits)
+  }
 
   var extractor = Extractor(dependence, options), bits = List<Bool>()
   prove extractor.holds_only(symbols.first() else 0)

@@ -476,13 +476,27 @@ fn PlainChecks.end_block(edit self) {
   if window.size < @limits.window { return }
   @window_start = @seen.size
 
-  // The last symbol that's over a limit is named: the commonest, and of those the lowest.
+  @latest[2] = lopsided_over(window, @limits.warn_percent) else @latest[2]
+  @cause = lopsided_over(window, @limits.halt_percent)
+}
+
+fn PlainChecks.finish(edit self) {
+  @end_block()
+  window = copy @seen[@window_start..]
+  if @cause is none and window.size >= @limits.window.ceil_div(2) {
+    @latest[2] = lopsided_over(window, @limits.warn_percent) else @latest[2]
+  }
+}
+
+// The last symbol that's over the limit is named: the commonest, and of those the lowest.
+fn lopsided_over(window: [Int], percent: Int) -> Warning? {
+  var warning: Warning? = none
   for symbol in window.sorted_by(face => (window.count(other => other == face), -face)) {
     count = window.count(other => other == symbol)
-    warning = Warning.lopsided(symbol, count, window.size)
-    if 100 * count > @limits.warn_percent * window.size { @latest[2] = warning }
-    if 100 * count > @limits.halt_percent * window.size { @cause = warning }
+    if 100 * count > percent * window.size { warning = :lopsided(symbol, count, window.size) }
   }
+
+  warning
 }
 
 type Repeats = Int where 1 <= it <= 5
@@ -516,7 +530,7 @@ test "the warnings and the reason for a halt agree with a plain account" (
       :finish => {
         extractor.finish(edit bits) catch _ {}
         if plain.cause is none {
-          plain.end_block()
+          plain.finish()
           halted_after = fed
         }
       }

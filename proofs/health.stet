@@ -22,8 +22,7 @@ pub spec fn run_of(blocks: [[Int]], symbol: Int) -> Int {
 
 // Whether a window is full, and some symbol makes up more than `percent` of it.
 spec fn is_over(window: [Int], percent: Int, limits: Limits) -> Bool {
-  window.size >= limits.window
-    and any symbol in window { window.count_of(symbol) * 100 > window.size * percent }
+  window.size >= limits.window and has_over(window, percent)
 }
 
 // The symbols of the window that the last of these blocks is in.
@@ -62,6 +61,27 @@ spec fn is_commonest(symbol: Int, window: [Int]) -> Bool {
     window.count_of(other) < window.count_of(symbol)
       or (window.count_of(other) == window.count_of(symbol) and other >= symbol)
   }
+}
+
+// Whether these warnings report the latest window, full or not, if it's lopsided and at least half
+// as large as a window should be.
+pub spec fn reports_window(warnings: [Warning], blocks: [[Int]], limits: Limits) -> Bool {
+  window = window_of(blocks, limits)
+  if 2 * window.size >= limits.window and has_over(window, limits.warn_percent) {
+    any warning in warnings { describes(warning, window) }
+  }
+}
+
+spec fn has_over(window: [Int], percent: Int) -> Bool {
+  any symbol in window { window.count_of(symbol) * 100 > window.size * percent }
+}
+
+// Whether this is a `:lopsided` warning with the true figures of this window.
+spec fn describes(warning: Warning, window: [Int]) -> Bool {
+  warning is :lopsided(symbol, count, size)
+    and count == window.count_of(symbol)
+    and size == window.size
+    and is_commonest(symbol, window)
 }
 
 // Whether the monitor has these limits, and its counts are those of these blocks.
