@@ -75,6 +75,10 @@ seconds for 262,144 rolls. For blocks that large, use `:peres`.
 | `:alternating` between two | at 32 in a row (`warn_run`) | never |
 | `:lopsided`, over the fewest whole blocks with 100 symbols (`window`) | when one has over 75% (`warn_percent`) | over 95% (`halt_percent`) |
 
+A `finish` that succeeds also judges the unfinished window, if it has at least half of `window`
+symbols. That can warn but never halts, and the window goes on filling. So with the defaults, 50
+rolls are enough to be called lopsided, and 49 aren't.
+
 Only counts in whole blocks can halt the output, because halting on the symbols' order would itself
 bias the bits. So a source that sticks briefly and recovers gets a warning, but its bits are still
 given out. So are those of a source that sticks shortly before a `finish`, or near the end of what
@@ -98,6 +102,8 @@ These hold for both methods and both declarations, with any symbols, block size 
   or from any later one. A check has tripped by the time that you've pushed `halt_run` of them and
   two blocks more. A `finish` before then, like the one that ends `extract`, does give out that
   block's bits.
+- If `finish` or `extract` succeeds, and the unfinished window is at least half full and over
+  `warn_percent`, there's a `:lopsided` warning with that window's true figures.
 - A source that only ever shows one symbol gives no bits.
 - Pushing symbols in any chunks, with no finish or reset between them, gives the same bits, figures,
   warnings and halt as one push.
@@ -118,8 +124,8 @@ The fairness law is `outputs_are_equally_likely`, in proved.stet. It's about the
 proofs/ledger.stet, which the Extractor is proved to follow, and proofs/twins.stet gives the idea.
 
 ## What's only tested
-- When a warning is given and what it says. That's compared with a plain account of the checks,
-  over generated calls and limits.
+- The rest of when a warning is given and what it says, and that none is given without cause. That's
+  compared with a plain account of the checks, over generated calls and limits.
 - That chunks don't change the bits if you push the rest of a chunk again after each halt.
 - That the defaults are those given above.
 - How many bits a die gives for each roll, and `bits_per_symbol()`.

@@ -172,13 +172,14 @@ pub fn Extractor.finish(edit self, edit bits: List<Bool>) fails Halted {
     @ledger == (old @ledger).after_finish() and gave(old @ledger, @ledger, old bits, bits)
   }
 
-  // The input doesn't end on a lopsided window without a warning, even if that window isn't full.
+  // The window that its last block falls in gets a warning if it's lopsided, even if it isn't full.
   claim if (old self).follows_ledger() and succeeds {
     health.reports_window(@warnings(), @ledger.checked(), @options.limits)
   }
 
   if @halted is none { @end_block(edit bits) }
   if @halted is some(halted) { fail halted }
+  @monitor.finish()
   proof settling_moves_the_waiting(@ledger, true)
   @ledger = proof_only(@ledger.settled(true))
   @release(edit bits)
@@ -232,7 +233,9 @@ fn Extractor.feed(edit self, symbol: Int, edit bits: List<Bool>) {
 fn Extractor.end_block(edit self, edit bits: List<Bool>) {
   claim @ledger == (old @ledger).after_block()
   claim if (old self).has_ledger_so_far() and old @halted is none {
-    @follows_ledger() and gave(old @ledger, @ledger, old bits, bits)
+    @follows_ledger()
+      and gave(old @ledger, @ledger, old bits, bits)
+      and (@halted is not none or @monitor.has_judged_if_full())
   }
 
   proof ledger.ending_moves_blocks(@ledger)

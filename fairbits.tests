@@ -248,7 +248,8 @@ test "a source that sticks for good gives no bits from the block in which it stu
 test "an input that ends soon after its source sticks gets a warning, but still gives those bits" {
   symbols = rolls(1, [1.0, 1.0, 1.0], 100) + List.filled(219, 7)
   found = extract(symbols, :independent)
-  expect found.yield.used == symbols.size and found.warnings == [:stuck(7, 219)]
+  expect found.yield.used == symbols.size
+  expect found.warnings == [:stuck(7, 219), :lopsided(7, 63, 63)]
 
   // One more symbol makes a last block that reaches the limit.
   expect extract(symbols + [7], :independent) fails Halted { cause: :stuck(7, 64), after: 320 }

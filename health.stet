@@ -15,7 +15,8 @@ pub data Limits {
   // There's a warning, or output halts, if one symbol makes up more than this much of a window.
   warn_percent: Percent = 75,
   halt_percent: Percent = 95,
-  // A window is the fewest whole blocks that have at least this many symbols.
+  // A window is the fewest whole blocks that have at least this many symbols. A finish can also
+  // warn of an unfinished one that has at least half as many.
   window: Length = 100,
 }
 
@@ -104,7 +105,9 @@ pub fn Monitor.check(edit self, block: [Int]) -> Warning? {
   claim if (old self).has_counted(old @checked, old @limits) {
     match result {
       some(cause) => trips(blocks, old @limits) and is_cause_of(cause, blocks, old @limits)
-      none => not trips(blocks, old @limits) and @has_counted(blocks, old @limits)
+      none => not trips(blocks, old @limits)
+        and @has_counted(blocks, old @limits)
+        and @has_judged_if_full()
     }
   }
 
@@ -135,6 +138,7 @@ fn Monitor.check_window(edit self, block: [Int]) -> Warning? {
   spec is_counted = (old @checked).last() == block and (old self).has_window(before)
   claim if is_counted {
     @has_window(unless_full(before + block, @limits))
+      and @has_judged_if_full()
       and (result is not none) == is_over(before + block, @limits.halt_percent, @limits)
       and if result is some(cause) { is_true_of(cause, @checked, @limits) }
   }
@@ -148,19 +152,44 @@ fn Monitor.check_window(edit self, block: [Int]) -> Warning? {
   @counted += block.size
   if @counted < @limits.window { return none }
 
-  window = replace(edit @counted, 0)
-  counts = @counts.entry_list()
+  cause = @judge_window()
   @counts.clear()
+  @counted = 0
+  cause
+}
 
-  // The counts are in the order that their symbols first came, which mustn't decide a tie.
-  commonest =
-    counts.min_by(entry => (-entry.value, entry.key)) else panic("a full window has symbols")
-  prove if is_counted { commonest.value == (before + block).count_of(commonest.key) }
-  prove if is_counted {
-    every symbol in before + block { (before + block).count_of(symbol) <= commonest.value }
+// Ends the input. A window that's at least half full can get a warning, but it can't halt the
+// output, and it goes on filling.
+pub fn Monitor.finish(edit self) {
+  claim if (old self).has_counted(old @checked, old @limits) {
+    @has_counted(old @checked, old @limits)
+      and if (old self).has_judged_if_full() { reports_window(@warnings(), @checked, @limits) }
   }
 
-  warning = Warning.lopsided(commonest.key, commonest.value, window)
-  if commonest.value * 100 > window * @limits.warn_percent { @lopsided = warning }
-  if commonest.value * 100 > window * @limits.halt_percent { warning } else { none }
+  if 2 * @counted >= @limits.window { _ = @judge_window() }
+}
+
+// Warns if the window so far is lopsided, and returns the same figures if it's over `halt_percent`.
+fn Monitor.judge_window(edit self) -> Warning? {
+  spec window = window_of(old @checked, old @limits)
+  spec is_counted = (old self).has_window(window)
+  claim identical(self, Monitor { ..old self, lopsided: @lopsided })
+  claim if is_counted { @has_judged(window) }
+
+  claim if is_counted {
+    (result is not none) == has_over(window, @limits.halt_percent)
+      and if result is some(cause) { is_true_of(cause, @checked, @limits) }
+  }
+
+  // The counts are in the order that their symbols first came, which mustn't decide a tie.
+  commonest = @counts.entry_list().min_by(entry => (-entry.value, entry.key))
+    else panic("a window that's judged has symbols")
+  prove if is_counted { commonest.value == window.count_of(commonest.key) }
+  prove if is_counted {
+    every symbol in window { window.count_of(symbol) <= commonest.value }
+  }
+
+  warning = Warning.lopsided(commonest.key, commonest.value, @counted)
+  if commonest.value * 100 > @counted * @limits.warn_percent { @lopsided = warning }
+  if commonest.value * 100 > @counted * @limits.halt_percent { warning } else { none }
 }

@@ -92,6 +92,18 @@ pub spec fn Monitor.has_counted(self, blocks: [[Int]], limits: Limits) -> Bool {
     and @has_window(unless_full(window_of(blocks, limits), limits))
 }
 
+// Whether the latest window has had any warning that it's due for being full.
+pub spec fn Monitor.has_judged_if_full(self) -> Bool {
+  window = window_of(@checked, @limits)
+  if window.size >= @limits.window { @has_judged(window) }
+}
+
+spec fn Monitor.has_judged(self, window: [Int]) -> Bool {
+  if has_over(window, @limits.warn_percent) {
+    @lopsided is some(warning) and describes(warning, window)
+  }
+}
+
 spec fn Monitor.has_run_of(self, blocks: [[Int]]) -> Bool {
   every symbol: Int {
     run_of(blocks, symbol) == if symbol == @run_symbol { @run } else { 0 }
