@@ -403,6 +403,31 @@ test "a window that a finish has judged keeps its counts, and can still halt onc
     == "output halted after 100 symbols: the source showed 6 for 96 of 100 symbols"
 }
 
+fn counting(first: Int, last: Int) -> List<Int> {
+  List.filled_by(last - first + 1, at => first + at)
+}
+
+test "a counter gets a warning, whichever way it runs and even if it pauses" {
+  expect extract(counting(0, 999), :independent).bits.size == 993
+  expect told(counting(0, 999)) == ["the source rose 999 times without falling"]
+  expect told(counting(0, 31)).is_empty()
+  expect told(counting(0, 32).reversed()) == ["the source fell 32 times without rising"]
+
+  doubled = List.filled_by(100, at => at / 2)
+  expect told(doubled) == ["the source rose 49 times without falling"]
+}
+
+test "a counter's streak carries on across a finish, but not a reset" {
+  is_reset = each(false, true)
+  var extractor = Extractor(:independent), bits = List<Bool>()
+  extractor.push(counting(0, 19), edit bits)
+  if is_reset { extractor.reset() } else { extractor.finish(edit bits) }
+  extractor.push(counting(20, 39), edit bits)
+
+  texts = extractor.warnings().map(warning => "{warning}")
+  expect texts == if is_reset { [] } else { ["the source rose 39 times without falling"] }
+}
+
 test "a loaded die gives most of its entropy, and no more" {
   // This die has 2.161 bits a roll.
   symbols = rolls(1, [5.0, 1.0, 1.0, 1.0, 1.0, 1.0], 10_240)
