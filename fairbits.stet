@@ -15,6 +15,7 @@ pub type Method = blocks.Method
 pub type Limits = health.Limits
 pub type Length = health.Length
 pub type Percent = health.Percent
+pub type Direction = health.Direction
 pub type Warning = health.Warning
 
 // One symbol has no order to draw on.

@@ -454,7 +454,7 @@ type PlainChecks {
   seen: List<Int> = [],
   window_start: Size = 0,
   cuts: List<Int> = [0],  // Where each block began.
-  latest: [Warning?; 3] = [none, none, none],
+  latest: [Warning?; 4] = [none; 4],
   cause: Warning? = none,
 }
 
@@ -473,6 +473,10 @@ fn alternates(symbols: [Int]) -> Bool {
   true
 }
 
+fn in_order(symbols: [Int], direction: Direction) -> List<Int> {
+  if direction == :rising { symbols.sorted() } else { symbols.sorted().reversed() }
+}
+
 fn PlainChecks.see(edit self, symbol: Int) {
   @seen.push(symbol)
   run = longest_ending(@seen, ending => Set.of(ending).size == 1)
@@ -482,6 +486,13 @@ fn PlainChecks.see(edit self, symbol: Int) {
   if swings >= @limits.warn_run {
     pair = @seen.last_items(2).sorted()
     @latest[1] = :alternating(pair[0], pair[1], swings)
+  }
+
+  // A stretch that's in order has taken a step for each different symbol after its first.
+  for direction in Direction.all {
+    size = longest_ending(@seen, ending => ending == in_order(ending, direction))
+    steps = Set.of(@seen.last_items(size)).size - 1
+    if steps >= @limits.warn_run { @latest[3] = :trending(direction, steps) }
   }
 }
 
@@ -527,7 +538,13 @@ fn lopsided_over(window: [Int], percent: Int) -> Warning? {
 
 type Repeats = Int where 1 <= it <= 5
 type Majority = Int where 50 <= it <= 100
-type Action = repeat(Face, Repeats) | alternate(Face, Face, Repeats) | finish | reset
+
+type Action =
+  | repeat(Face, Repeats)
+  | alternate(Face, Face, Repeats)
+  | sweep([Int; 6], Direction)
+  | finish
+  | reset
 
 test "the warnings and the reason for a halt agree with a plain account" (
   actions: List<Action>,
@@ -553,6 +570,7 @@ test "the warnings and the reason for a halt agree with a plain account" (
     match action {
       :repeat(face, count) => symbols.grow_by(count, face)
       :alternate(a, b, count) => for _ in 0..count { symbols.extend([Int(a), Int(b)]) }
+      :sweep(readings, direction) => symbols = in_order(readings, direction)
       :finish => {
         extractor.finish(edit bits) catch _ {}
         if plain.cause is none {

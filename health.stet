@@ -23,10 +23,13 @@ pub data Limits {
 // Limits that never halt the output, though they still warn.
 pub fn Limits.never_halt() -> Limits { Limits { halt_run: Int.max_value(), halt_percent: 100 } }
 
+pub type Direction = rising | falling
+
 pub type Warning =
   | stuck(symbol: Int, run: Size)
   | alternating(low: Int, high: Int, run: Size)
   | lopsided(symbol: Int, count: Size, window: Size)
+  | trending(direction: Direction, steps: Size)
 
 Warning is Shown {
   fn text(self) -> Text {
@@ -35,6 +38,8 @@ Warning is Shown {
       :alternating(low, high, run) => "the source alternated {low} and {high} for {run} symbols"
       :lopsided(symbol, count, window) =>
         "the source showed {symbol} for {count} of {window} symbols"
+      :trending(:rising, steps) => "the source rose {steps} times without falling"
+      :trending(:falling, steps) => "the source fell {steps} times without rising"
     }
   }
 }
