@@ -35,7 +35,7 @@ fn main() {
 | `extractor.push(symbols, edit bits)` | Appends the bits that are ready. They run a block behind, in case the source has died. |
 | `extractor.finish(edit bits)` | Ends the input, and appends the rest of its bits. |
 | `extractor.yield` | Counts the symbols `fed`, `used`, `waiting` and `discarded`, and the `bits`. It has `bits_per_symbol()`. |
-| `extractor.warnings()` | The latest warning of each kind. |
+| `extractor.warnings()` | The latest warning of each kind, in the order of the table of signs below. |
 | `extractor.halted`, `extractor.reset()` | Say why output has halted, and lift the halt. |
 | `take_bytes(edit bits)` | Takes whole bytes from the front, and leaves the odd bits. |
 
@@ -74,6 +74,10 @@ seconds for 262,144 rolls. For blocks that large, use `:peres`.
 | `:stuck` on one symbol | at 32 in a row (`warn_run`) | at 64 in a row that fill whole blocks (`halt_run`) |
 | `:alternating` between two | at 32 in a row (`warn_run`) | never |
 | `:lopsided`, over the fewest whole blocks with 100 symbols (`window`) | when one has over 75% (`warn_percent`) | over 95% (`halt_percent`) |
+| `:trending` one way, as a counter does | at 32 rises without a fall, or the reverse (`warn_run`) | never |
+
+A symbol that equals the one before neither adds to a trend nor ends it. Streaks carry on across
+blocks and finishes, and a reset clears them.
 
 A `finish` that succeeds also judges the unfinished window, if it has at least half of `window`
 symbols. That can warn but never halts, and the window goes on filling. So with the defaults, 50

@@ -525,15 +525,14 @@ fn PlainChecks.finish(edit self) {
   }
 }
 
-// The last symbol that's over the limit is named: the commonest, and of those the lowest.
+// The first symbol that's over the limit is named: the commonest, and of those the lowest.
 fn lopsided_over(window: [Int], percent: Int) -> Warning? {
-  var warning: Warning? = none
-  for symbol in window.sorted_by(face => (window.count(other => other == face), -face)) {
+  for symbol in window.sorted_by(face => (-window.count(other => other == face), face)) {
     count = window.count(other => other == symbol)
-    if 100 * count > percent * window.size { warning = :lopsided(symbol, count, window.size) }
+    if 100 * count > percent * window.size { return :lopsided(symbol, count, window.size) }
   }
 
-  warning
+  none
 }
 
 type Repeats = Int where 1 <= it <= 5

@@ -7,7 +7,8 @@ pub type Percent = Int where 0 <= it <= 100
 
 // The bias is unknown, so these say how much of it still counts as a working source.
 pub data Limits {
-  // There's a warning once this many symbols in a row are the same, or alternate between two.
+  // There's a warning once this many symbols in a row are the same, or alternate between two, or
+  // once the source has risen this many times without falling, or the reverse.
   warn_run: Length = 32,
   // Output halts once whole blocks have shown one symbol at least this many times in a row.
   halt_run: Length = 64,
@@ -62,10 +63,20 @@ pub type Monitor {
   stuck: Warning? = none,
   alternating: Warning? = none,
   lopsided: Warning? = none,
+  trending: Warning? = none,
 }
 
 // The last two symbols, and how many of the latest have been the same or have alternated.
-type Streaks { last: Int? = none, before_last: Int? = none, same: Size = 0, alternating: Size = 0 }
+type Streaks {
+  last: Int? = none,
+  before_last: Int? = none,
+  same: Size = 0,
+  alternating: Size = 0,
+
+  // How often the source has risen since it last fell, and fallen since it last rose.
+  rises: Size = 0,
+  falls: Size = 0,
+}
 
 pub fn Monitor.new(limits: Limits) -> Monitor {
   claim result.has_counted([], limits)
@@ -75,7 +86,7 @@ pub fn Monitor.new(limits: Limits) -> Monitor {
 
 // The latest warning of each kind.
 pub fn Monitor.warnings(self) -> List<Warning> {
-  [@stuck, @alternating, @lopsided].filter_map(warning => warning)
+  [@stuck, @alternating, @lopsided, @trending].filter_map(warning => warning)
 }
 
 // Takes in the next symbol. What this notices depends on order, so it can only warn.
@@ -85,6 +96,9 @@ pub fn Monitor.watch(edit self, symbol: Int) {
   if @streaks.alternating >= @limits.warn_run and @streaks.before_last is some(other) {
     @alternating = :alternating(min(symbol, other), max(symbol, other), @streaks.alternating)
   }
+
+  if @streaks.rises >= @limits.warn_run { @trending = :trending(:rising, @streaks.rises) }
+  if @streaks.falls >= @limits.warn_run { @trending = :trending(:falling, @streaks.falls) }
 }
 
 fn Streaks.add(edit self, symbol: Int) {
@@ -95,6 +109,11 @@ fn Streaks.add(edit self, symbol: Int) {
     @alternating + 1
   } else {
     2
+  }
+
+  if @last is some(last) {
+    @rises = if symbol < last { 0 } else { @rises + Int(symbol > last) }
+    @falls = if symbol > last { 0 } else { @falls + Int(symbol < last) }
   }
 
   @before_last = @last

@@ -58,6 +58,12 @@ test "a streak gets a warning once it's long enough" {
   expect warnings_after("4444101013333") == [:stuck(3, 4), :alternating(0, 1, 5)]
 }
 
+test "a trend is seen between the extremes of an Int" {
+  var monitor = Monitor(Limits { warn_run: 3 })
+  for symbol in [Int.min_value(), Int.max_value(), 1, 0, Int.min_value()] { monitor.watch(symbol) }
+  expect monitor.warnings() == [:trending(:falling, 3)]
+}
+
 test "a lopsided window gets a warning before it would halt" {
   expect warnings_after("55155515").is_empty()
   expect warnings_after("555155515") == [:lopsided(5, 7, 9)]
