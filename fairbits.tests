@@ -428,6 +428,31 @@ test "a counter's streak carries on across a finish, but not a reset" {
   expect texts == if is_reset { [] } else { ["the source rose 39 times without falling"] }
 }
 
+// The first `count` symbols of a source that shows `round` over and over.
+fn cycled(round: [Int], count: Size) -> List<Int> {
+  List.filled_by(count, at => round[at % round.size])
+}
+
+test "a cycle gets a warning, which counts its first round" {
+  die = cycled(counting(1, 6), 1200)
+  expect extract(die, :independent).bits.size == 2999
+  expect told(die) == ["the source repeated a cycle of 6 for 1200 symbols"]
+
+  expect told(cycled([1, 2, 3], 34)).is_empty()
+  expect told(cycled([1, 2, 3], 35)) == ["the source repeated a cycle of 3 for 35 symbols"]
+  expect told(cycled([1, 1, 2, 2], 40)) == ["the source repeated a cycle of 4 for 40 symbols"]
+}
+
+test "cycles are watched for up to a length of 16" {
+  expect told(cycled(counting(1, 16), 48)) == ["the source repeated a cycle of 16 for 48 symbols"]
+  expect told(cycled(counting(1, 17), 170)).is_empty()
+}
+
+test "a stuck or alternating source isn't called a cycle too" {
+  expect told(cycled([6], 40)) == ["the source showed 6 for 40 symbols in a row"]
+  expect told(cycled([1, 2], 40)) == ["the source alternated 1 and 2 for 40 symbols"]
+}
+
 test "a loaded die gives most of its entropy, and no more" {
   // This die has 2.161 bits a roll.
   symbols = rolls(1, [5.0, 1.0, 1.0, 1.0, 1.0, 1.0], 10_240)
