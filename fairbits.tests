@@ -453,6 +453,22 @@ test "a stuck or alternating source isn't called a cycle too" {
   expect told(cycled([1, 2], 40)) == ["the source alternated 1 and 2 for 40 symbols"]
 }
 
+type WatchedPeriod = Int where 1 <= it <= 16
+
+test "no source repeats a short cycle for 48 symbols without a warning" (
+  earlier: List<Int>,
+  round: [Int; 16],
+  period: WatchedPeriod,
+  dependence: Dependence,
+  method: Method,
+) {
+  symbols = earlier + cycled(round[..period], 48)
+  found = extract(symbols, dependence, Options { method, limits: Limits.never_halt() })
+  expect found.warnings.any(
+    warning => warning is :stuck(_, _) | :alternating(_, _, _) | :cycling(_, _)
+  )
+}
+
 test "a loaded die gives most of its entropy, and no more" {
   // This die has 2.161 bits a roll.
   symbols = rolls(1, [5.0, 1.0, 1.0, 1.0, 1.0, 1.0], 10_240)
@@ -479,7 +495,7 @@ type PlainChecks {
   seen: List<Int> = [],
   window_start: Size = 0,
   cuts: List<Int> = [0],  // Where each block began.
-  latest: [Warning?; 4] = [none; 4],
+  latest: [Warning?; 5] = [none; 5],
   cause: Warning? = none,
 }
 
@@ -502,6 +518,10 @@ fn in_order(symbols: [Int], direction: Direction) -> List<Int> {
   if direction == :rising { symbols.sorted() } else { symbols.sorted().reversed() }
 }
 
+fn repeats(symbols: [Int], period: Int) -> Bool {
+  symbols == cycled(symbols.first_items(period), symbols.size)
+}
+
 fn PlainChecks.see(edit self, symbol: Int) {
   @seen.push(symbol)
   run = longest_ending(@seen, ending => Set.of(ending).size == 1)
@@ -518,6 +538,16 @@ fn PlainChecks.see(edit self, symbol: Int) {
     size = longest_ending(@seen, ending => ending == in_order(ending, direction))
     steps = Set.of(@seen.last_items(size)).size - 1
     if steps >= @limits.warn_run { @latest[3] = :trending(direction, steps) }
+  }
+
+  for period in 1..=16 {
+    size = @limits.warn_run + period
+    if @seen.size < size or not repeats(@seen.last_items(size), period) { continue }
+    if period >= 3 {
+      @latest[4] = :cycling(period, longest_ending(@seen, ending => repeats(ending, period)))
+    }
+
+    break
   }
 }
 
@@ -562,11 +592,13 @@ fn lopsided_over(window: [Int], percent: Int) -> Warning? {
 
 type Repeats = Int where 1 <= it <= 5
 type Majority = Int where 50 <= it <= 100
+type Period = Int where 1 <= it <= 18
 
 type Action =
   | repeat(Face, Repeats)
   | alternate(Face, Face, Repeats)
   | sweep([Int; 6], Direction)
+  | cycle([Face; 18], Period, Repeats, Repeats)
   | finish
   | reset
 
@@ -578,7 +610,7 @@ test "the warnings and the reason for a halt agree with a plain account" (
   lengths: [SmallBlock; 3],
   percents: [Majority; 2],
 ) {
-  limits = Limits {
+  drawn = Limits {
     warn_run: lengths[0],
     halt_run: lengths[1],
     window: lengths[2],
@@ -586,6 +618,9 @@ test "the warnings and the reason for a halt agree with a plain account" (
     warn_percent: percents[0] - each(0, 50),
     halt_percent: percents[1] - each(0, 50),
   }
+
+  // Limits this low would halt most long streaks before they got a warning.
+  limits = each(drawn, Limits { ..drawn, halt_run: Int.max_value(), halt_percent: 100 })
 
   var extractor = Extractor(dependence, Options { method, block_size, limits }), bits = List<Bool>()
   var plain = PlainChecks { limits }, fed = 0, halted_after = 0
@@ -595,6 +630,8 @@ test "the warnings and the reason for a halt agree with a plain account" (
       :repeat(face, count) => symbols.grow_by(count, face)
       :alternate(a, b, count) => for _ in 0..count { symbols.extend([Int(a), Int(b)]) }
       :sweep(readings, direction) => symbols = in_order(readings, direction)
+      :cycle(faces, period, rounds, extra) =>
+        symbols = cycled(faces[..period].map(face => Int(face)), period * rounds + extra)
       :finish => {
         extractor.finish(edit bits) catch _ {}
         if plain.cause is none {

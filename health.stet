@@ -31,6 +31,8 @@ pub type Warning =
   | alternating(low: Int, high: Int, run: Size)
   | lopsided(symbol: Int, count: Size, window: Size)
   | trending(direction: Direction, steps: Size)
+  // `run` is the whole stretch that repeats, with its first round.
+  | cycling(period: Size, run: Size)
 
 Warning is Shown {
   fn text(self) -> Text {
@@ -41,6 +43,7 @@ Warning is Shown {
         "the source showed {symbol} for {count} of {window} symbols"
       :trending(:rising, steps) => "the source rose {steps} times without falling"
       :trending(:falling, steps) => "the source fell {steps} times without rising"
+      :cycling(period, run) => "the source repeated a cycle of {period} for {run} symbols"
     }
   }
 }

@@ -47,7 +47,7 @@ spec fn is_true_of(cause: Warning, blocks: [[Int]], limits: Limits) -> Bool {
   window = window_of(blocks, limits)
   match cause {
     :stuck(symbol, run) => run == run_of(blocks, symbol) and run >= limits.halt_run
-    :alternating(_, _, _) | :trending(_, _) => false
+    :alternating(_, _, _) | :trending(_, _) | :cycling(_, _) => false
     :lopsided(symbol, count, size) => count == window.count_of(symbol)
       and size == window.size
       and count * 100 > size * limits.halt_percent
