@@ -75,9 +75,16 @@ seconds for 262,144 rolls. For blocks that large, use `:peres`.
 | `:alternating` between two | at 32 in a row (`warn_run`) | never |
 | `:lopsided`, over the fewest whole blocks with 100 symbols (`window`) | when one has over 75% (`warn_percent`) | over 95% (`halt_percent`) |
 | `:trending` one way, as a counter does | at 32 rises without a fall, or the reverse (`warn_run`) | never |
+| `:cycling` through a round of 3 to 16 symbols | at 32 in a row after the first round (`warn_run`) | never |
 
-A symbol that equals the one before neither adds to a trend nor ends it. Streaks carry on across
-blocks and finishes, and a reset clears them.
+No check can catch every pattern. Cycles longer than 16, and a source that merely tends to repeat
+itself, can pass with no warning.
+
+A warning prints as a sentence, and holds its figures: `:stuck(symbol, run)`,
+`:alternating(low, high, run)`, `:lopsided(symbol, count, window)`, `:trending(direction, steps)`
+and `:cycling(period, run)`. A trend is `:rising` or `:falling`, and a symbol that equals the one
+before neither adds to it nor ends it. A cycle is given by its shortest period, and its run includes
+the first round. Streaks carry on across blocks and finishes, and a reset clears them.
 
 A `finish` that succeeds also judges the unfinished window, if it has at least half of `window`
 symbols. That can warn but never halts, and the window goes on filling. So with the defaults, 50

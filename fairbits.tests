@@ -499,7 +499,8 @@ type PlainChecks {
   cause: Warning? = none,
 }
 
-// How many of the last symbols have a shape.
+// How many of the last symbols have a shape. An ending is only tried if the shorter ones had it, so
+// `has_shape` need only look at how it starts.
 fn longest_ending(symbols: [Int], has_shape: fn([Int]) -> Bool) -> Size {
   var size = 0
   while size < symbols.size and has_shape(symbols.last_items(size + 1)) { size += 1 }
@@ -514,20 +515,21 @@ fn alternates(symbols: [Int]) -> Bool {
   true
 }
 
-fn in_order(symbols: [Int], direction: Direction) -> List<Int> {
-  if direction == :rising { symbols.sorted() } else { symbols.sorted().reversed() }
+fn is_in_order(symbols: [Int], direction: Direction) -> Bool {
+  if direction == :rising { symbols.is_sorted() } else { symbols.reversed().is_sorted() }
 }
 
-fn repeats(symbols: [Int], period: Int) -> Bool {
-  symbols == cycled(symbols.first_items(period), symbols.size)
+// How many of the last symbols repeat with this period, counting their first round.
+fn repeating_ending(symbols: [Int], period: Int) -> Size {
+  longest_ending(symbols, ending => ending.size <= period or ending[0] == ending[period])
 }
 
 fn PlainChecks.see(edit self, symbol: Int) {
   @seen.push(symbol)
-  run = longest_ending(@seen, ending => Set.of(ending).size == 1)
+  run = longest_ending(@seen, ending => ending[0] == symbol)
   if run >= @limits.warn_run { @latest[0] = :stuck(symbol, run) }
 
-  swings = longest_ending(@seen, alternates)
+  swings = longest_ending(@seen, ending => alternates(ending.first_items(3)))
   if swings >= @limits.warn_run {
     pair = @seen.last_items(2).sorted()
     @latest[1] = :alternating(pair[0], pair[1], swings)
@@ -535,18 +537,15 @@ fn PlainChecks.see(edit self, symbol: Int) {
 
   // A stretch that's in order has taken a step for each different symbol after its first.
   for direction in Direction.all {
-    size = longest_ending(@seen, ending => ending == in_order(ending, direction))
+    size = longest_ending(@seen, ending => is_in_order(ending.first_items(2), direction))
     steps = Set.of(@seen.last_items(size)).size - 1
     if steps >= @limits.warn_run { @latest[3] = :trending(direction, steps) }
   }
 
   for period in 1..=16 {
-    size = @limits.warn_run + period
-    if @seen.size < size or not repeats(@seen.last_items(size), period) { continue }
-    if period >= 3 {
-      @latest[4] = :cycling(period, longest_ending(@seen, ending => repeats(ending, period)))
-    }
-
+    size = repeating_ending(@seen, period)
+    if size - period < @limits.warn_run { continue }
+    if period >= 3 { @latest[4] = :cycling(period, size) }
     break
   }
 }
@@ -629,7 +628,10 @@ test "the warnings and the reason for a halt agree with a plain account" (
     match action {
       :repeat(face, count) => symbols.grow_by(count, face)
       :alternate(a, b, count) => for _ in 0..count { symbols.extend([Int(a), Int(b)]) }
-      :sweep(readings, direction) => symbols = in_order(readings, direction)
+      :sweep(readings, direction) => {
+        symbols = readings.sorted()
+        if direction == :falling { symbols.reverse() }
+      }
       :cycle(faces, period, rounds, extra) =>
         symbols = cycled(faces[..period].map(face => Int(face)), period * rounds + extra)
       :finish => {

@@ -2,13 +2,16 @@
 
 part proofs/health
 
+// Longer cycles than this aren't watched for.
+const longest_period = 16
+
 pub type Length = Int where it >= 2
 pub type Percent = Int where 0 <= it <= 100
 
 // The bias is unknown, so these say how much of it still counts as a working source.
 pub data Limits {
-  // There's a warning once this many symbols in a row are the same, or alternate between two, or
-  // once the source has risen this many times without falling, or the reverse.
+  // There's a warning once this many symbols in a row are the same, alternate between two or repeat
+  // a cycle, or once the source has risen this many times without falling, or the reverse.
   warn_run: Length = 32,
   // Output halts once whole blocks have shown one symbol at least this many times in a row.
   halt_run: Length = 64,
@@ -63,10 +66,12 @@ pub type Monitor {
   counted: Size = 0,
 
   streaks: Streaks = Streaks {},
+  cycles: Cycles = Cycles {},
   stuck: Warning? = none,
   alternating: Warning? = none,
   lopsided: Warning? = none,
   trending: Warning? = none,
+  cycling: Warning? = none,
 }
 
 // The last two symbols, and how many of the latest have been the same or have alternated.
@@ -81,6 +86,14 @@ type Streaks {
   falls: Size = 0,
 }
 
+// Both of these have an item for each period, starting with 1.
+type Cycles {
+  // The latest symbols, newest first.
+  recent: List<Int> = [],
+  // How many symbols in a row have equaled the one that came a period before them.
+  repeats: [Size; longest_period] = [0; longest_period],
+}
+
 pub fn Monitor.new(limits: Limits) -> Monitor {
   claim result.has_counted([], limits)
 
@@ -89,7 +102,7 @@ pub fn Monitor.new(limits: Limits) -> Monitor {
 
 // The latest warning of each kind.
 pub fn Monitor.warnings(self) -> List<Warning> {
-  [@stuck, @alternating, @lopsided, @trending].filter_map(warning => warning)
+  [@stuck, @alternating, @lopsided, @trending, @cycling].filter_map(warning => warning)
 }
 
 // Takes in the next symbol. What this notices depends on order, so it can only warn.
@@ -102,6 +115,13 @@ pub fn Monitor.watch(edit self, symbol: Int) {
 
   if @streaks.rises >= @limits.warn_run { @trending = :trending(:rising, @streaks.rises) }
   if @streaks.falls >= @limits.warn_run { @trending = :trending(:falling, @streaks.falls) }
+
+  // A period of 1 or 2 is a stuck or alternating source, which has had its warning.
+  @cycles.add(symbol)
+  if @cycles.repeats.find_where(count => count >= @limits.warn_run) is some(at) and at >= 2 {
+    period = at + 1
+    @cycling = :cycling(period, period + @cycles.repeats[at])
+  }
 }
 
 fn Streaks.add(edit self, symbol: Int) {
@@ -121,6 +141,15 @@ fn Streaks.add(edit self, symbol: Int) {
 
   @before_last = @last
   @last = symbol
+}
+
+fn Cycles.add(edit self, symbol: Int) {
+  for at, before in @recent {
+    @repeats[at] = if symbol == before { @repeats[at] + 1 } else { 0 }
+  }
+
+  if @recent.size == longest_period { @recent.pop() }
+  @recent.insert(0, symbol)
 }
 
 // Takes in the next block, and returns a reason to halt if there is one.

@@ -51,7 +51,9 @@ fn warnings_after(block: Str, limits: Limits = Limits { warn_run: 4, window: 8 }
 }
 
 test "a streak gets a warning once it's long enough" {
-  expect warnings_after(each("", "000", "010", "1222122", "1211211221", "123123123")).is_empty()
+  expect warnings_after(each("", "000", "010", "1222122", "123123")).is_empty()
+  expect warnings_after("1211211221") == [:cycling(3, 8)]
+  expect warnings_after("123123123") == [:cycling(3, 9)]
   expect warnings_after("0000") == [:stuck(0, 4)]
   expect warnings_after("1222221") == [:stuck(2, 5)]
   expect warnings_after("3552522") == [:alternating(2, 5, 4)]
@@ -65,8 +67,9 @@ test "a trend is seen between the extremes of an Int" {
 }
 
 test "a lopsided window gets a warning before it would halt" {
-  expect warnings_after("55155515").is_empty()
-  expect warnings_after("555155515") == [:lopsided(5, 7, 9)]
+  expect warnings_after("55155525").is_empty()
+  expect warnings_after("55155515") == [:cycling(4, 8)]
+  expect warnings_after("555155515") == [:lopsided(5, 7, 9), :cycling(4, 9)]
 }
 
 test "a warning says what was seen" {
