@@ -113,6 +113,9 @@ These hold for both methods and both declarations, with any symbols, block size 
   or from any later one. A check has tripped by the time that you've pushed `halt_run` of them and
   two blocks more. A `finish` before then, like the one that ends `extract`, does give out that
   block's bits.
+- Unless output has halted, a run of `warn_run` or more at the end of the input so far has a `:stuck`
+  warning, with its symbol and its whole length since the last reset. That still holds after a
+  `finish`, and for `extract`.
 - If `finish` or `extract` succeeds, and the unfinished window is at least half full and over
   `warn_percent`, there's a `:lopsided` warning with that window's true figures.
 - A source that only ever shows one symbol gives no bits.

@@ -189,7 +189,14 @@ pub fn Extractor.finish(edit self, edit bits: List<Bool>) fails Halted {
 // The latest warning of each kind since the last reset. Warnings don't change the output. Some
 // depend on the symbols' order, so dropping bits because of one slightly biases those that you
 // keep.
-pub fn Extractor.warnings(self) -> List<Warning> { @monitor.warnings() }
+pub fn Extractor.warnings(self) -> List<Warning> {
+  // A source that's stuck gets a warning, if it hasn't tripped a check.
+  claim if @follows_ledger() and @halted is none {
+    health.reports_run(result, @ledger.since_reset(), @options.limits)
+  }
+
+  @monitor.warnings()
+}
 
 // Lifts a halt, discards the symbols that were waiting and starts the health checks afresh. The
 // yield figures carry on.
@@ -294,6 +301,11 @@ pub fn extract(symbols: [Int], dependence: Dependence, options: Options = Option
     health.reports_window(result.warnings, expected.checked(), options.limits)
   }
 
+  claim if succeeds { health.reports_run(result.warnings, symbols, options.limits) } by {
+    ledger.pushing_forgets_nothing(Ledger { dependence, options }, symbols)
+    ledger.ending_moves_blocks(Ledger { dependence, options }.after_push(symbols))
+  }
+
   var extractor = Extractor(dependence, options), bits = List<Bool>()
   prove extractor.holds_only(symbols.first() else 0)
   extractor.push(symbols, edit bits)
@@ -341,6 +353,7 @@ spec fn Extractor.has_ledger_so_far(self) -> Bool {
     and @yield.bits == @ledger.bits().size
     and (if @halted is some(halted) { @ledger.explains(halted) })
     and (@ledger.is_halted or @monitor.has_counted(@ledger.checked(), @options.limits))
+    and (@ledger.is_halted or @monitor.has_watched(@ledger.since_reset()))
 }
 
 // Whether the bits that were appended are those that the later ledger has and the earlier lacks.

@@ -95,7 +95,7 @@ type Cycles {
 }
 
 pub fn Monitor.new(limits: Limits) -> Monitor {
-  claim result.has_counted([], limits)
+  claim result.has_counted([], limits) and result.has_watched([])
 
   Monitor { limits }
 }
@@ -107,6 +107,10 @@ pub fn Monitor.warnings(self) -> List<Warning> {
 
 // Takes in the next symbol. What this notices depends on order, so it can only warn.
 pub fn Monitor.watch(edit self, symbol: Int) {
+  claim every seen: [Int] {
+    if (old self).has_watched(seen) { @has_watched(seen + [symbol]) }
+  }
+
   @streaks.add(symbol)
   if @streaks.same >= @limits.warn_run { @stuck = :stuck(symbol, @streaks.same) }
   if @streaks.alternating >= @limits.warn_run and @streaks.before_last is some(other) {

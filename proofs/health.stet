@@ -84,6 +84,37 @@ spec fn describes(warning: Warning, window: [Int]) -> Bool {
     and is_commonest(symbol, window)
 }
 
+// Whether these warnings report the run that ends these symbols, if it's long enough.
+pub spec fn reports_run(warnings: [Warning], symbols: [Int], limits: Limits) -> Bool {
+  if last_run(symbols) >= limits.warn_run {
+    any warning in warnings { is_last_run(warning, symbols) }
+  }
+}
+
+spec fn is_last_run(warning: Warning, symbols: [Int]) -> Bool {
+  warning is :stuck(symbol, run) and symbol == symbols.last() and run == last_run(symbols)
+}
+
+// How many of the last symbols are the same.
+spec fn last_run(symbols: [Int]) -> Int {
+  claim min(1, symbols.size) <= result <= symbols.size
+  claim every at in symbols.size - result..symbols.size { symbols[at] == symbols.last() }
+  claim result == symbols.size or symbols[symbols.size - result - 1] != symbols.last()
+
+  last = symbols.last() else return 0
+  rest = symbols[..symbols.size - 1]
+  if rest.last() == last { last_run(rest) + 1 } else { 1 }
+}
+
+// Whether the monitor has the run that ends these symbols, and any warning that's due for it.
+pub spec fn Monitor.has_watched(self, symbols: [Int]) -> Bool {
+  @streaks.last == symbols.last()
+    and @streaks.same == last_run(symbols)
+    and if last_run(symbols) >= @limits.warn_run {
+      @stuck is some(warning) and is_last_run(warning, symbols)
+    }
+}
+
 // Whether the monitor has these limits, and its counts are those of these blocks.
 pub spec fn Monitor.has_counted(self, blocks: [[Int]], limits: Limits) -> Bool {
   @limits == limits

@@ -23,6 +23,7 @@ pub spec fn Ledger.symbols(self) -> [Int] { joined(@ended) + @open }
 pub spec fn Ledger.used(self) -> [[Int]] { picked(@ended[..@is_used.size], @is_used, true) }
 pub spec fn Ledger.waiting(self) -> [[Int]] { @ended[@is_used.size..] }
 pub spec fn Ledger.checked(self) -> [[Int]] { @ended[@forgotten..] }
+pub spec fn Ledger.since_reset(self) -> [Int] { joined(@checked()) + @open }
 
 // The bits that have been given out, and those that are held back.
 pub spec fn Ledger.bits(self) -> [Bool] { bits_from(@used(), @dependence, @options.method) }
@@ -108,6 +109,18 @@ pub proof fn ending_moves_blocks(ledger: Ledger) {
   settling_moves_the_waiting(ledger, true)
   if not is_alive(ledger.open) {
     blocks.constant_gives_nothing(ledger.open, ledger.dependence, ledger.options.method)
+  }
+}
+
+// Only a reset makes the checks forget a symbol.
+pub proof fn pushing_forgets_nothing(ledger: Ledger, symbols: [Int]) {
+  claim ledger.after_push(symbols).since_reset() == ledger.since_reset() + symbols
+
+  if symbols.size > 0 {
+    rest = symbols[..symbols.size - 1]
+    pushing_forgets_nothing(ledger, rest)
+    before = ledger.after_push(rest)
+    ending_moves_blocks(Ledger { ..before, open: before.open + [symbols[symbols.size - 1]] })
   }
 }
 
