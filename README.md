@@ -140,6 +140,7 @@ proofs/ledger.stet, which the Extractor is proved to follow, and proofs/twins.st
 ## What's only tested
 - The rest of when a warning is given and what it says, and that none is given without cause. That's
   compared with a plain account of the checks, over generated calls and limits.
+- That changing `warn_run` or `warn_percent` changes nothing but the warnings.
 - That chunks don't change the bits if you push the rest of a chunk again after each halt.
 - That the defaults are those given above.
 - How many bits a die gives for each roll, and `bits_per_symbol()`.

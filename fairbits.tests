@@ -141,6 +141,21 @@ test "chunks don't change the outcome" (
   expect outcome(chunks, dependence, options) == outcome([whole], dependence, options)
 }
 
+test "warnings don't change the bits, the figures or the halt" (
+  faces: List<Face>,
+  dependence: Dependence,
+  method: Method,
+  block_size: SmallBlock,
+) {
+  limits = each(Limits.never_halt(), short_runs, small_windows)
+  quiet = Limits { ..limits, warn_run: Int.max_value(), warn_percent: 100 }
+  loud = Limits { ..limits, warn_run: 2, warn_percent: 0 }
+  chunks = [faces.map(face => Int(face))]
+  warned = outcome(chunks, dependence, Options { method, block_size, limits: loud })
+  expect outcome(chunks, dependence, Options { method, block_size, limits: quiet })
+    == Outcome { ..warned, warnings: [] }
+}
+
 // Resets at each halt, and goes on from the symbol after the one that tripped the check.
 fn resumed(chunks: [List<Int>], dependence: Dependence, options: Options) -> List<Bool> {
   var extractor = Extractor(dependence, options), bits = List<Bool>()
@@ -451,6 +466,20 @@ test "cycles are watched for up to a length of 16" {
 test "a stuck or alternating source isn't called a cycle too" {
   expect told(cycled([6], 40)) == ["the source showed 6 for 40 symbols in a row"]
   expect told(cycled([1, 2], 40)) == ["the source alternated 1 and 2 for 40 symbols"]
+}
+
+test "the latest warning of each kind is listed in a fixed order, whichever came first" {
+  cycles = cycled([1, 2, 3], 36) + cycled([9, 8, 7, 7], 40)
+  trends = counting(10, 50) + counting(100, 140).reversed()
+  symbols = cycles + trends + cycled([4, 5], 98) + cycled([6], 50)
+  found = extract(symbols, each(Dependence.all), Options { method: each(Method.all) })
+  expect found.warnings == [
+    :stuck(6, 50),
+    :alternating(4, 5, 98),
+    :lopsided(6, 50, 50),
+    :trending(:falling, 41),
+    :cycling(4, 40),
+  ]
 }
 
 type WatchedPeriod = Int where 1 <= it <= 16
