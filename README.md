@@ -56,12 +56,12 @@ Markov source many times its square. These figures for fair sources are from ben
 
 | Source | Block | `:rank`, bits and time a symbol | `:peres` |
 |-|-|-|-|
-| Coin, independent | 256 | 0.98, 54 ns | 0.80, 23 ns |
-| Six faces, independent | 256 | 2.49, 70 ns | 1.95, 51 ns |
-| Six faces, independent | 65,536 | 2.58, 6,400 ns | 2.47, 45 ns |
-| Six faces, Markov | 256 | 2.13, 64 ns | 1.45, 77 ns |
-| 256 faces, Markov | 256 | 0.10, 99 ns | 0.10, 55 ns |
-| 256 faces, Markov | 65,536 | 6.11, 70 ns | 4.32, 122 ns |
+| Coin, independent | 256 | 0.98, 79 ns | 0.80, 48 ns |
+| Six faces, independent | 256 | 2.49, 87 ns | 1.95, 71 ns |
+| Six faces, independent | 65,536 | 2.58, 8,900 ns | 2.47, 67 ns |
+| Six faces, Markov | 256 | 2.13, 85 ns | 1.45, 100 ns |
+| 256 faces, Markov | 256 | 0.10, 129 ns | 0.10, 101 ns |
+| 256 faces, Markov | 65,536 | 6.11, 90 ns | 4.32, 160 ns |
 
 The time that `:rank` takes for a block grows with at least the square of its size, to some 20
 seconds for 262,144 rolls. For blocks that large, use `:peres`.
