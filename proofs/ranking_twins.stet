@@ -101,7 +101,6 @@ proof fn every_order_is_taken(symbols: [Int], order: Int) {
       rest = arranged(symbols.without(at), within)
       every_order_is_taken(symbols.without(at), within)
       below_ignores_order(rest, symbols.without(at), last)
-      prove other == rest + [last]
       moved_to_the_end(symbols, at, rest)
       prove other[..other.size - 1] == rest and all_orders(rest.size) == each
       prove rest.count_of(last) + 1 == equal and count_below(rest, last) == below
