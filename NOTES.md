@@ -1,7 +1,8 @@
 # Notes
 
 ## Open questions about the spec
-None.
+- If a request runs short, and I ask for something else and then come back to it, should it still
+  carry on? For now it does unless the other request spent bits. Then its progress is gone.
 
 ## Rules that must always hold
 1. If my source is what I declared, all outputs of the same length are exactly equally likely,
@@ -9,12 +10,19 @@ None.
 2. How I split my input into chunks never changes the bits, the figures or the warnings, as long as
    my finishes and resets come after the same symbols.
 3. A source that always shows the same symbol gives me no bits.
-4. Once a health check has tripped, I get no more bits until I reset it.
+4. Once a health check has tripped, I get no more bits, and no answers from a drawer, until I reset
+   it.
 5. If my source sticks for good and I keep feeding it in, the check trips, and I get no bits from the
    block in which it stuck, unless I finish before it trips or have turned halting off. If I do
    finish first, I get a `:stuck` warning in its place, once the run has reached `warn_run`.
 6. Every symbol that I feed in is accounted for: it was used, is waiting or was discarded.
 7. No warning changes the bits, the yield figures, or when and why output halts.
+8. If my source is what I declared, all outcomes of a request that succeeds are exactly equally
+   likely, whatever earlier requests gave or reported. That includes when I answer a shortage by
+   rolling on, or by asking for something else.
+9. If I repeat each request until it succeeds, the answers don't depend on my chunks or on how early
+   I asked, as long as my finishes and resets come after the same symbols.
+10. A drawer's spent and unspent bits add up to the yield's bits.
 
 ## Other rules
 - Exactness wins over halting. A check that halted on the order of a block's symbols would bias the
@@ -34,3 +42,13 @@ None.
 - Under `:markov` each block stands alone, so a block of fewer than four symbols gives no bits.
 - A copy of an extractor has the same symbols waiting, so both give out those bits.
 - `take_bytes` puts a byte's first bit highest.
+- A request gives its whole answer or fails: first if it's impossible, then if output has halted,
+  and then if it runs short. A request that spends no bits changes nothing.
+- A shortage's figure is at least 1, and with fewer new bits the request would surely fail again. A
+  first try with fewer bits than it could possibly need spends none.
+- On average a request spends under two bits more than the base-2 logarithm of its outcomes.
+- A drawer's reset keeps the unspent bits, and the progress of a request that ran short.
+- Two requests are the same if they ask for as many numbers from the same range, or for as many
+  items from lists of the same length. The items aren't compared, since they may be of any type.
+- A range whose low end is above its high end is impossible even if I ask for no numbers from it.
+- A count is a `Size`. A negative one is the caller's mistake and panics, as a bad option does.
