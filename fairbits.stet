@@ -7,8 +7,10 @@
 pub module
 
 import ./blocks
+import ./drawer
 import ./health { Monitor }
 import ./proofs/ledger { Ledger, joined, settling_moves_the_waiting }
+import ./purse
 
 pub type Dependence = blocks.Dependence
 pub type Method = blocks.Method
@@ -17,6 +19,8 @@ pub type Length = health.Length
 pub type Percent = health.Percent
 pub type Direction = health.Direction
 pub type Warning = health.Warning
+pub type Drawer = drawer.Drawer
+pub type Shortage = purse.Shortage
 
 // One symbol has no order to draw on.
 pub type BlockSize = Int where it >= 2
