@@ -2,6 +2,19 @@
 
 import ./fairbits { Dependence, Extractor, Halted, Options, Warning, Yield }
 import ./purse { Purse, Shortage }
+import ./requests { Request }
+
+// A request has no outcomes, so no bits could answer it.
+pub type Impossible = empty_range(low: Int, high: Int)
+
+Impossible is Shown {
+  fn text(self) -> Text {
+    match self {
+      :empty_range(low, high) =>
+        "impossible request: the low end {low} is above the high end {high}"
+    }
+  }
+}
 
 // Takes symbols as an Extractor does, and keeps their bits to answer requests with.
 pub type Drawer { extractor: Extractor, purse: Purse }
@@ -32,7 +45,7 @@ pub fn Drawer.finish(edit self) fails Halted {
 }
 
 // Lifts a halt, discards the symbols that were waiting and starts the health checks afresh. It
-// keeps the unspent bits.
+// keeps the unspent bits, and the progress of a request that ran short.
 pub fn Drawer.reset(edit self) { @extractor.reset() }
 
 pub fn Drawer.warnings(self) -> List<Warning> { @extractor.warnings() }
@@ -42,6 +55,15 @@ pub fn Drawer.yield(self) -> Yield { @extractor.yield }
 // These two counts add up to the yield's bits.
 pub fn Drawer.spent(self) -> Size { @purse.spent }
 pub fn Drawer.unspent(self) -> Size { @purse.unspent().size }
+
+// A number from `low` to `high`, both included.
+pub fn Drawer.number(edit self, low: Int, high: Int) -> Int fails Impossible | Halted | Shortage {
+  if low > high { fail Impossible.empty_range(low, high) }
+  if @halted() is some(halted) { fail halted }
+  offset =
+    @purse.draw(Request { low, high }).to_u64() else panic("a range has at most 2^64 numbers")
+  Int(i128(low) + offset)
+}
 
 // The oldest `count` unspent bits, in the order that an Extractor gives them.
 pub fn Drawer.bits(edit self, count: Size) -> List<Bool> fails Halted | Shortage {

@@ -1,4 +1,4 @@
-import ./helpers { rolls, spelled }
+import ./helpers { digits, rolls, spelled }
 
 const twelve: List<Int> = [6, 2, 6, 6, 1, 4, 6, 3, 6, 6, 5, 2]
 
@@ -44,4 +44,80 @@ test "a push that trips a check keeps the bits that were ready" {
   expect drawer.push(symbols + List.filled(256, 6)) fails Halted { .. }
   drawer.reset()
   expect drawer.bits(drawer.unspent()) == fairbits.extract(symbols[..256], :independent).bits
+}
+
+test "with nothing fed, a number says how many bits it needs" {
+  var drawer = Drawer(:independent)
+  expect drawer.number(1, 6) fails Shortage { needed: 3 }
+  expect drawer.number(Int.min_value(), Int.max_value()) fails Shortage { needed: 64 }
+  expect drawer.number(-1, Int.max_value()) fails Shortage { needed: 64 }
+  expect drawer.number(0, Int.max_value()) fails Shortage { needed: 63 }
+  expect drawer.number(7, 7) == 7
+  expect drawer.number(6, 1) fails Impossible.empty_range(6, 1)
+}
+
+expect "{Impossible.empty_range(6, 1)}"
+  == "impossible request: the low end 6 is above the high end 1"
+
+test "a request never finishes the input" {
+  var drawer = Drawer(:independent)
+  drawer.push(twelve)
+  expect drawer.number(1, 6) fails Shortage { needed: 3 }
+  expect drawer.yield().waiting == 12
+}
+
+test "a halt refuses even a sure answer, but an impossible request is told so first" {
+  var drawer = finished(twelve)
+  expect drawer.push(List.filled(256, 6)) fails Halted { .. }
+  expect drawer.number(7, 7) fails Halted { cause: :stuck(6, 256), after: 268 }
+  expect drawer.number(6, 1) fails Impossible.empty_range(6, 1)
+}
+
+test "a constant source gives a warning and no number" {
+  var drawer = finished(List.filled(40, 6))
+  expect drawer.number(1, 2) fails Shortage { needed: 1 }
+  expect drawer.warnings().map(warning => "{warning}")
+    == ["the source showed 6 for 40 symbols in a row"]
+}
+
+// A drawer that has these bits. With blocks of two, each pair of unequal flips gives its second.
+fn holding(bits: Str) -> Drawer {
+  var drawer = Drawer(:independent, Options { block_size: 2 })
+  drawer.give(bits)
+  drawer
+}
+
+fn Drawer.give(edit self, bits: Str) {
+  for bit in digits(bits) { @push([1 - bit, bit]) }
+  @finish()
+}
+
+test "a number can be either end of the widest range" {
+  var drawer = holding("0".repeat(64) + "1".repeat(64))
+  expect drawer.number(Int.min_value(), Int.max_value()) == Int.min_value()
+  expect drawer.number(Int.min_value(), Int.max_value()) == Int.max_value()
+}
+
+test "a request carries on from a miss, past a halt, a reset and requests that spend nothing" {
+  var drawer = holding("1110")
+  expect drawer.number(1, 6) fails Shortage { needed: 1 }
+  expect drawer.spent() == 3 and drawer.unspent() == 1
+
+  expect drawer.number(7, 7) == 7 and drawer.bits(0) == []
+  expect drawer.number(6, 1) fails Impossible.empty_range(6, 1)
+  expect drawer.number(2, 7) fails Shortage { needed: 2 }
+  expect drawer.push(List.filled(64, 1)) fails Halted { .. }
+  expect drawer.number(1, 6) fails Halted { .. }
+  drawer.reset()
+
+  drawer.give("1")
+  expect drawer.number(1, 6) == 1 + 0b11101 % 6
+  expect drawer.number(1, 6) fails Shortage { needed: 3 }
+}
+
+test "a request that spends bits takes the place of one that ran short" {
+  var drawer = holding("1110")
+  expect drawer.number(1, 6) fails Shortage { needed: 1 }
+  if each(true, false) { expect drawer.number(1, 2) == 1 } else { expect drawer.bits(1) == [false] }
+  expect drawer.number(1, 6) fails Shortage { needed: 3 }
 }

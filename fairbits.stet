@@ -20,6 +20,7 @@ pub type Percent = health.Percent
 pub type Direction = health.Direction
 pub type Warning = health.Warning
 pub type Drawer = drawer.Drawer
+pub type Impossible = drawer.Impossible
 pub type Shortage = purse.Shortage
 
 // One symbol has no order to draw on.

@@ -1,5 +1,9 @@
 // Keeps fair bits until they're spent.
 
+import big { Nat }
+import ./requests { Request }
+import ./uniform { Draw }
+
 // A request ran short. With fewer than `needed` new bits, it would surely fail again.
 pub data Shortage { needed: Int } where needed >= 1
 
@@ -7,11 +11,16 @@ Shortage is Shown {
   fn text(self) -> Text { "not enough bits: need at least {@needed} more" }
 }
 
+// How far a request had got when it ran short.
+data Progress { request: Request, draw: Draw }
+
 pub type Purse {
   // Those before `next` are spent.
   bits: List<Bool> = [],
   next: Size = 0,
   pub readonly spent: Size = 0,
+  // It's that of the request that spent the latest bits, if that hasn't had its answer.
+  progress: Progress? = none,
 }
   claim @next <= @bits.size
 
@@ -32,7 +41,23 @@ pub fn Purse.add(edit self, bits: [Bool]) {
 // Spends the oldest `count` bits, or none if there are too few.
 pub fn Purse.spend(edit self, count: Size) -> List<Bool> fails Shortage {
   if count > @unspent().size { fail Shortage { needed: count - @unspent().size } }
+  if count > 0 { @progress = none }
   @next += count
   @spent += count
   @bits[@next - count..@next]
+}
+
+// Draws one of a request's outcomes, carrying on from any progress that it has made. Bits are spent
+// a whole round at a time, so the rounds are the same however early it's asked.
+pub fn Purse.draw(edit self, request: Request) -> Nat fails Shortage {
+  var draw = @progress_of(request) else Draw(request.outcomes())
+  loop {
+    if draw.advance(@spend(draw.wanted())) is some(outcome) { return outcome }
+    @progress = Progress { request, draw }
+  }
+}
+
+fn Purse.progress_of(self, request: Request) -> Draw? {
+  progress = try @progress
+  if progress.request == request { progress.draw } else { none }
 }
