@@ -58,15 +58,23 @@ pub fn Drawer.unspent(self) -> Size { @purse.unspent().size }
 
 // A number from `low` to `high`, both included.
 pub fn Drawer.number(edit self, low: Int, high: Int) -> Int fails Impossible | Halted | Shortage {
+  @numbers(1, low, high)[0]
+}
+
+// `count` numbers from `low` to `high`, which may repeat. They cost fewer bits than separate ones.
+pub fn Drawer.numbers(edit self, count: Size, low: Int, high: Int) -> List<Int>
+    fails Impossible | Halted | Shortage {
   if low > high { fail Impossible.empty_range(low, high) }
-  if @halted() is some(halted) { fail halted }
-  offset =
-    @purse.draw(Request { low, high }).to_u64() else panic("a range has at most 2^64 numbers")
-  Int(i128(low) + offset)
+  @choose(Request { count, low, high }).map(choice => Int(i128(low) + choice))
 }
 
 // The oldest `count` unspent bits, in the order that an Extractor gives them.
 pub fn Drawer.bits(edit self, count: Size) -> List<Bool> fails Halted | Shortage {
   if @halted() is some(halted) { fail halted }
   @purse.spend(count)
+}
+
+fn Drawer.choose(edit self, request: Request) -> List<u64> {
+  if @halted() is some(halted) { fail halted }
+  request.choices(@purse.draw(request))
 }

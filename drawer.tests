@@ -121,3 +121,20 @@ test "a request that spends bits takes the place of one that ran short" {
   if each(true, false) { expect drawer.number(1, 2) == 1 } else { expect drawer.bits(1) == [false] }
   expect drawer.number(1, 6) fails Shortage { needed: 3 }
 }
+
+test "several numbers are one draw" {
+  var drawer = holding("11111100")
+  expect drawer.numbers(3, 0, 9) fails Shortage { needed: 2 }
+  expect drawer.spent() == 0
+
+  // The first ten bits make 1,010, which is a miss. With six more they make 64,642.
+  drawer.give("10" + "000010")
+  expect drawer.numbers(3, 0, 9) == [6, 4, 2]
+}
+
+test "numbers with a single outcome need no bits, and an empty range has none to give" {
+  var drawer = Drawer(:independent)
+  expect drawer.numbers(0, 1, 6) == []
+  expect drawer.numbers(3, 7, 7) == [7, 7, 7]
+  expect drawer.numbers(each(0, 2), 6, 1) fails Impossible.empty_range(6, 1)
+}
