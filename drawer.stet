@@ -5,13 +5,14 @@ import ./purse { Purse, Shortage }
 import ./requests { Request }
 
 // A request has no outcomes, so no bits could answer it.
-pub type Impossible = empty_range(low: Int, high: Int)
+pub type Impossible = empty_range(low: Int, high: Int) | too_few_items(count: Size, size: Size)
 
 Impossible is Shown {
   fn text(self) -> Text {
     match self {
       :empty_range(low, high) =>
         "impossible request: the low end {low} is above the high end {high}"
+      :too_few_items(count, size) => "impossible request: a pick of {count} from a list of {size}"
     }
   }
 }
@@ -65,13 +66,30 @@ pub fn Drawer.number(edit self, low: Int, high: Int) -> Int fails Impossible | H
 pub fn Drawer.numbers(edit self, count: Size, low: Int, high: Int) -> List<Int>
     fails Impossible | Halted | Shortage {
   if low > high { fail Impossible.empty_range(low, high) }
-  @choose(Request { count, low, high }).map(choice => Int(i128(low) + choice))
+  @choose(:numbers(count, low, high)).map(choice => Int(i128(low) + choice))
+}
+
+// `count` of the items, in random order. No position is picked twice, and equal items count as
+// separate entries.
+pub fn Drawer.pick<Item: Copy>(edit self, count: Size, items: [Item]) -> List<Item>
+    fails Impossible | Halted | Shortage {
+  if count > items.size { fail Impossible.too_few_items(count, items.size) }
+  @deal(count, items)
+}
+
+// All the items, in random order.
+pub fn Drawer.shuffle<Item: Copy>(edit self, items: [Item]) -> List<Item> fails Halted | Shortage {
+  @deal(items.size, items)
 }
 
 // The oldest `count` unspent bits, in the order that an Extractor gives them.
 pub fn Drawer.bits(edit self, count: Size) -> List<Bool> fails Halted | Shortage {
   if @halted() is some(halted) { fail halted }
   @purse.spend(count)
+}
+
+fn Drawer.deal<Item: Copy>(edit self, count: Size, items: [Item]) -> List<Item> {
+  requests.positions(@choose(:pick(count, items.size))).map(position => items[position])
 }
 
 fn Drawer.choose(edit self, request: Request) -> List<u64> {

@@ -138,3 +138,32 @@ test "numbers with a single outcome need no bits, and an empty range has none to
   expect drawer.numbers(3, 7, 7) == [7, 7, 7]
   expect drawer.numbers(each(0, 2), 6, 1) fails Impossible.empty_range(6, 1)
 }
+
+fn up_to(last: Size) -> List<Int> { List.filled_by(last, at => at + 1) }
+
+test "with nothing fed, a pick says how many bits it needs" {
+  var drawer = Drawer(:independent)
+  expect drawer.pick(6, up_to(49)) fails Shortage { needed: 34 }
+  expect drawer.shuffle(up_to(52)) fails Shortage { needed: 226 }
+  expect drawer.shuffle(up_to(0)) == [] and drawer.pick(0, up_to(3)) == [] and drawer.bits(0) == []
+  expect drawer.shuffle(up_to(1)) == [1]
+  expect drawer.pick(4, up_to(3)) fails Impossible.too_few_items(4, 3)
+}
+
+expect "{Impossible.too_few_items(4, 3)}" == "impossible request: a pick of 4 from a list of 3"
+
+test "a shuffle carries on from a pick of the whole list" {
+  var drawer = holding("111")
+  expect drawer.pick(3, ["A", "B", "C"]) fails Shortage { needed: 2 }
+  drawer.give("01")
+  expect drawer.shuffle(["A", "B", "C"]) == ["C", "A", "B"]
+}
+
+data Entrant { name: Text, tickets: List<F64> }
+
+test "a list of any type can be picked from, and is left as it was" {
+  entrants = up_to(4).map(n => Entrant { name: "no. {n}", tickets: [F64(n)] })
+  var drawer = holding("10")
+  expect drawer.pick(1, entrants) == [Entrant { name: "no. 3", tickets: [3.0] }]
+  expect entrants.map(entrant => entrant.name) == ["no. 1", "no. 2", "no. 3", "no. 4"]
+}

@@ -4,22 +4,51 @@
 
 import big { Integer, Nat }
 
-pub data Request { count: Size, low: Int, high: Int }
+pub type Request = numbers(count: Size, low: Int, high: Int) | pick(count: Size, size: Size)
 
-pub fn Request.outcomes(self) -> Nat { @ways(0, @count) }
+pub fn Request.outcomes(self) -> Nat { @ways(0, @count()) }
 
 // The choices that an outcome stands for.
 pub fn Request.choices(self, outcome: Nat) -> List<u64> {
   var choices = List<u64>()
-  @split(outcome, 0, @count, edit choices)
+  @split(outcome, 0, @count(), edit choices)
   choices
 }
 
-// How many options each choice has. The widest range has 2^64.
-fn Request.base(self) -> i128 { i128(@high) - @low + 1 }
+// The positions that a pick's choices stand for. Each place in turn swaps its item with the one
+// that's `choice` places further on (Fisher and Yates).
+pub fn positions(choices: [u64]) -> List<Int> {
+  // Only the moves are kept, so that a small pick from a long list is quick.
+  var moved = Map<Int, Int>(), picked = List<Int>()
+  for place, choice in choices {
+    other = place + Int(choice)
+    picked.push(moved.get(other) else other)
+    moved[other] = moved.get(place) else place
+  }
+
+  picked
+}
+
+fn Request.count(self) -> Size {
+  match self {
+    :numbers(count, _, _) | :pick(count, _) => count
+  }
+}
+
+// How many options a choice has. The widest range has 2^64.
+fn Request.base(self, at: Size) -> i128 {
+  match self {
+    :numbers(_, low, high) => i128(high) - low + 1
+    :pick(_, size) => size - at
+  }
+}
 
 // How many ways there are to make the choices in `from..to`.
-fn Request.ways(self, from: Size, to: Size) -> Nat { nat(@base()).pow(to - from) }
+fn Request.ways(self, from: Size, to: Size) -> Nat {
+  if self is :numbers(_, _, _) or to - from <= 1 { return nat(@base(from)).pow(to - from) }
+  middle = (from + to) / 2
+  @ways(from, middle).mul(@ways(middle, to))
+}
 
 // Appends the choices in `from..to`, which are the digits of `number`. It goes by halves, since
 // dividing off one digit at a time would take quadratic time.
