@@ -167,3 +167,22 @@ test "a list of any type can be picked from, and is left as it was" {
   expect drawer.pick(1, entrants) == [Entrant { name: "no. 3", tickets: [3.0] }]
   expect entrants.map(entrant => entrant.name) == ["no. 1", "no. 2", "no. 3", "no. 4"]
 }
+
+test "a request that's too large to count just runs short" {
+  var drawer = finished(twelve)
+  expect drawer.numbers(10_000_000_000, 1, 6) fails Shortage { needed: 25_849_624_990 }
+  needed = drawer.numbers(1 << 56, Int.min_value(), Int.max_value()).size catch Shortage(short) {
+    short.needed
+  }
+
+  expect 1 << 61 < needed < 1 << 62
+  expect drawer.spent() == 0
+}
+
+test "a large request carries on from a miss with just the bits that it lacks" {
+  // 3^101 is 1.06 times 2^160.
+  var drawer = holding("11" + "0".repeat(159))
+  expect drawer.numbers(101, 1, 3) fails Shortage { needed: 1 }
+  drawer.give("0")
+  expect drawer.numbers(101, 1, 3).size == 101
+}

@@ -40,7 +40,7 @@ pub fn Purse.add(edit self, bits: [Bool]) {
 
 // Spends the oldest `count` bits, or none if there are too few.
 pub fn Purse.spend(edit self, count: Size) -> List<Bool> fails Shortage {
-  if count > @unspent().size { fail Shortage { needed: count - @unspent().size } }
+  @check_for(count)
   if count > 0 { @progress = none }
   @next += count
   @spent += count
@@ -50,11 +50,20 @@ pub fn Purse.spend(edit self, count: Size) -> List<Bool> fails Shortage {
 // Draws one of a request's outcomes, carrying on from any progress that it has made. Bits are spent
 // a whole round at a time, so the rounds are the same however early it's asked.
 pub fn Purse.draw(edit self, request: Request) -> Nat fails Shortage {
-  var draw = @progress_of(request) else Draw(request.outcomes())
+  var draw = @progress_of(request) else @first_try(request)
   loop {
     if draw.advance(@spend(draw.wanted())) is some(outcome) { return outcome }
     @progress = Progress { request, draw }
   }
+}
+
+fn Purse.first_try(self, request: Request) -> Draw {
+  if request.estimated_bits() is some(fewest) { @check_for(fewest) }
+  Draw(request.outcomes())
+}
+
+fn Purse.check_for(self, count: Int) {
+  if count > @unspent().size { fail Shortage { needed: count - @unspent().size } }
 }
 
 fn Purse.progress_of(self, request: Request) -> Draw? {

@@ -8,6 +8,21 @@ pub type Request = numbers(count: Size, low: Int, high: Int) | pick(count: Size,
 
 pub fn Request.outcomes(self) -> Nat { @ways(0, @count()) }
 
+// The fewest bits that a large request could need, found without counting its outcomes, which might
+// not even fit in memory. It's none for a request that's quick to count.
+pub fn Request.estimated_bits(self) -> Int? {
+  if @count() <= 100 { return none }
+
+  // This outweighs any rounding, so the estimate may be a little low but is never high.
+  margin = 1.0 - 1e-12
+  logarithm = match self {
+    :numbers(count, _, _) => margin * F64(count) * F64(@base(0)).ln()
+    :pick(count, size) => margin * F64(size + 1).ln_gamma() - F64(size - count + 1).ln_gamma()
+  }
+
+  (logarithm / F64(2).ln()).ceil().to_int() else panic("no request needs more than 2^62 bits")
+}
+
 // The choices that an outcome stands for.
 pub fn Request.choices(self, outcome: Nat) -> List<u64> {
   var choices = List<u64>()

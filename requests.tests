@@ -17,3 +17,28 @@ test "each way to pick comes from just one outcome" {
     expect pick.all(position => 0 <= position < size)
   }
 }
+
+fn fewest_bits(request: Request) -> Int {
+  (request.outcomes().checked_sub(nat(1)) else panic("there's an outcome")).bit_length()
+}
+
+test "an estimate is exact for ordinary requests" {
+  count = each(101..400)
+  request = each(
+    Request.numbers(count, 7, 7),
+    Request.numbers(count, 1, 6),
+    Request.numbers(count, 1, 8),
+    Request.numbers(count, Int.min_value(), Int.max_value()),
+    Request.pick(count, count),
+    Request.pick(count, 100_000),
+  )
+  expect request.estimated_bits() == fewest_bits(request)
+}
+
+test "an estimate is never too high" (extra: u8, a: Int, b: Int, unpicked: u32) {
+  count = 101 + Int(extra)
+  for request in [Request.numbers(count, min(a, b), max(a, b)), :pick(count, count + unpicked)] {
+    fewest = fewest_bits(request)
+    expect request.estimated_bits() is some(estimate) and fewest - 1 <= estimate <= fewest
+  }
+}
