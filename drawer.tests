@@ -1,4 +1,6 @@
-import ./helpers { digits, rolls, spelled }
+import big { Integer }
+import random
+import ./helpers { all_inputs, digits, rolls, spelled, step_counts, symbol_counts }
 
 const twelve: List<Int> = [6, 2, 6, 6, 1, 4, 6, 3, 6, 6, 5, 2]
 
@@ -185,4 +187,268 @@ test "a large request carries on from a miss with just the bits that it lacks" {
   expect drawer.numbers(101, 1, 3) fails Shortage { needed: 1 }
   drawer.give("0")
   expect drawer.numbers(101, 1, 3).size == 101
+}
+
+fn orders_of_a_die() -> List<List<Int>> {
+  all_inputs(6, 6)
+    .filter(order => Set.of(order).size == 6)
+    .map(order => order.map(face => face + 1))
+}
+
+// Whether there were this many different answers, and each came equally often.
+fn is_even<Answer: Key>(counts: Map<Answer, Int>, outcomes: Int) -> Bool {
+  counts.size == outcomes and Set.of(counts.values()).size == 1
+}
+
+test "the orders of a die's faces shuffle and pick evenly" {
+  var shuffles = Map<Text, Int>(), picks = Map<Text, Int>()
+  for order in orders_of_a_die() {
+    var shuffler = finished(order), picker = finished(order)
+    shuffles.increment(shuffler.shuffle(["A", "B", "C"]).join("")) catch Shortage(_) {}
+    picks.increment(picker.pick(1, ["A", "A", "B"]).join("")) catch Shortage(_) {}
+  }
+
+  expect is_even(shuffles, 6) and shuffles["ABC"] >= 100
+  expect picks["A"] == 2 * picks["B"]
+}
+
+test "a shortage's figure says nothing of what's asked for in its place" {
+  var hundreds = Map<Int, Int>(), coins = Map<Int, Map<Int, Int>>()
+  for order in orders_of_a_die() {
+    var drawer = finished(order)
+    hundreds.increment(drawer.number(1, 100)) catch Shortage(short) {
+      coin = drawer.number(1, 2) catch Shortage(_) { continue }
+      coins.get_or_insert(short.needed, Map()).increment(coin)
+    }
+  }
+
+  expect is_even(hundreds, 100)
+  expect coins.size > 1 and coins.all((_, counts) => is_even(counts, 2))
+}
+
+type Ask =
+  | number(Int, Int)
+  | numbers(Size, Int, Int)
+  | pick(Size, Size)
+  | shuffle(Size)
+  | bits(Size)
+
+fn Drawer.answer(edit self, ask: Ask) -> List<Int> {
+  match ask {
+    :number(low, high) => [@number(low, high)]
+    :numbers(count, low, high) => @numbers(count, low, high)
+    :pick(count, size) => @pick(count, up_to(size))
+    :shuffle(size) => @shuffle(up_to(size))
+    :bits(count) => @bits(count).map(bit => Int(bit))
+  }
+}
+
+test "answers are fair for any bias, whatever came before and however a shortage is met" {
+  dependence = each(Dependence.all)
+  limits = fairbits.Limits { halt_run: 5 }
+  options = Options { method: each(fairbits.Method.all), block_size: 5, limits }
+  gives_up = each(true, false)
+  asks: List<(Ask, Int)> = [(:bits(1), 2), (:number(1, 3), 3), (:pick(1, 3), 3), (:shuffle(2), 2)]
+
+  // This counts answers by a class of equally likely inputs, all that was seen, and their outcomes.
+  var groups = Map<(List<Int>, Text, Int), Map<List<Int>, Int>>()
+  for input in all_inputs(2, 15) {
+    class = if dependence == :markov { step_counts(input) } else { symbol_counts(input) }
+    var drawer = Drawer(dependence, options), seen = "", turn = 0
+    loop {
+      (ask, outcomes) = asks[turn % asks.size]
+      seen.add("{drawer.spent()} {drawer.unspent()} ")
+      answer = drawer.answer(ask) catch failure {
+        seen.add("{failure} ")
+        if gives_up { turn += 1 }
+        fed = drawer.yield().fed
+        if fed == input.size { break }
+        if drawer.halted() is not none { drawer.reset() }
+        drawer.push(input[fed..fed + 5]) catch _ { continue }
+        drawer.finish()
+        continue
+      }
+
+      groups.get_or_insert((class, seen, outcomes), Map()).increment(answer)
+      seen.add("{answer} ")
+      turn += answer[0]
+    }
+  }
+
+  expect groups.any(((_, seen, _), _) => seen.contains("[") and seen.contains("halted"))
+  expect groups.all(((_, _, outcomes), counts) => is_even(counts, outcomes))
+}
+
+test "asking early and rolling on gives the same answers as rolling first" {
+  symbols = fair_rolls(each(1..=3), 2000)
+  asks: List<Ask> = [:shuffle(52), :number(-3, 3), :numbers(5, 1, 6), :bits(9), :pick(6, 49)]
+
+  // Small blocks make requests run short partway.
+  options = each(Options {}, Options { block_size: 6 })
+  var late = Drawer(:independent, options), early = Drawer(:independent, options)
+  late.push(symbols)
+  for turn in 0..5 * asks.size {
+    ask = asks[turn % asks.size]
+    expect early.answer_rolling_on(ask, symbols) == late.answer(ask)
+  }
+}
+
+fn Drawer.answer_rolling_on(edit self, ask: Ask, symbols: [Int]) -> List<Int> {
+  loop {
+    return @answer(ask) catch Shortage(_) {
+      @push([symbols[@yield().fed]])
+      continue
+    }
+  }
+}
+
+test "requests spend little more than the logarithm of their outcomes" {
+  var drawer = finished(fair_rolls(8, 100_000))
+  for _ in 0..1000 { expect drawer.shuffle(up_to(52)).sorted() == up_to(52) }
+  shuffling = drawer.spent()
+  expect shuffling <= 228_000
+
+  expect drawer.numbers(1000, 1, 6).size == 1000
+  expect drawer.spent() - shuffling <= 2620
+}
+
+// A slow account of the rule from bits to answers, which goes a bit and a digit at a time.
+type Model {
+  extractor: Extractor,
+  bits: List<Bool> = [],
+  spent: Int = 0,
+  // The request that spent the latest bits and ran short, and where its bits began.
+  unfinished: (Ask, Int)? = none,
+}
+
+type Reply = answer(List<Int>) | impossible | halted(Halted) | short(Int)
+
+fn Model.reply(edit self, ask: Ask) -> Reply {
+  match ask {
+    :number(low, high) => @reply(:numbers(1, low, high))
+    :shuffle(size) => @reply(:pick(size, size))
+    :bits(count) => @draw(ask, List.filled(count, 2), choices => choices)
+    :numbers(_, low, high) if low > high => :impossible
+    :numbers(count, low, high) => {
+      @draw(ask, List.filled(count, high - low + 1), choices => choices.map(choice => low + choice))
+    }
+    :pick(count, size) if count > size => :impossible
+    :pick(count, size) => @draw(ask, List.filled_by(count, at => size - at), choices => {
+      var items = up_to(size)
+      for at, choice in choices { items.swap(at, at + choice) }
+      items[..count]
+    })
+  }
+}
+
+fn Model.draw(edit self, ask: Ask, bases: [Int], answer_of: fn([Int]) -> List<Int>) -> Reply {
+  if @extractor.halted is some(halted) { return :halted(halted) }
+  var outcomes = Integer.from_int(1)
+  for base in bases { outcomes = outcomes.mul_int(base) }
+
+  start = if @unfinished is some((earlier, began)) and earlier == ask { began } else { @spent }
+  var end = start, number = Integer.from_int(0), limit = Integer.from_int(0)
+  loop {
+    next_limit = divided(Integer.from_int(2).pow(end - start), outcomes).quotient.mul(outcomes)
+    could_end_here = next_limit != limit.mul_int(2)
+    limit = next_limit
+    if could_end_here {
+      if end > @bits.size { return :short(end - @bits.size) }
+      is_hit = number.compare(limit) < 0
+      if end > @spent {
+        @spent = end
+        @unfinished = if is_hit { none } else { (ask, start) }
+      }
+
+      if is_hit { break }
+    }
+
+    if @bits.get(end) is some(bit) { number = number.mul_int(2).add_int(Int(bit)) }
+    end += 1
+  }
+
+  var choices = List<Int>()
+  for base in reverse bases {
+    division = divided(number, Integer.from_int(base))
+    choices.insert(0, division.remainder.to_int() else panic("it's below an Int"))
+    number = division.quotient
+  }
+
+  :answer(answer_of(choices))
+}
+
+fn divided(a: Integer, b: Integer) -> big.Division { a.div_rem_floor(b) else panic("no base is 0") }
+
+fn Drawer.reply(edit self, ask: Ask) -> Reply {
+  Reply.answer(@answer(ask)) catch failure {
+    match failure {
+      Impossible(_) => :impossible
+      Halted(halted) => :halted(halted)
+      Shortage(short) => :short(short.needed)
+    }
+  }
+}
+
+const some_asks: List<Ask> = [
+  :number(1, 5),
+  :numbers(1, 1, 5),
+  :number(-2, 2),
+  :number(7, 7),
+  :number(6, 1),
+  :numbers(2, 1, 3),
+  :numbers(0, 1, 6),
+  :numbers(29, -2, 3),
+  :pick(1, 5),
+  :pick(3, 3),
+  :pick(3, 9),
+  :pick(4, 3),
+  :shuffle(3),
+  :shuffle(22),
+  :bits(0),
+  :bits(1),
+  :bits(5),
+]
+
+test "a drawer agrees with an extractor and the plain rule" (
+  seed: Int,
+  dependence: Dependence,
+  method: fairbits.Method,
+) {
+  var rng = random.new(seed), ask = some_asks[0]
+  limits = fairbits.Limits { warn_run: 4, halt_run: 6 }
+  options = Options { method, block_size: rng.between(2, 12), limits }
+  var drawer = Drawer(dependence, options)
+  var model = Model { extractor: Extractor(dependence, options) }
+  for _ in 0..300 {
+    match rng.below(12) {
+      0..=3 => {
+        faces = [1, 2, 3, 6, 6, 6][rng.below(6)]
+        symbols = List.filled_by(rng.below([4, 4, 12, 90][rng.below(4)]), _ => rng.below(faces))
+        model.extractor.push(symbols, edit model.bits) catch _ {}
+        expect halt_of(() => drawer.push(symbols)) == model.extractor.halted
+      }
+      4 => {
+        model.extractor.finish(edit model.bits) catch _ {}
+        expect halt_of(() => drawer.finish()) == model.extractor.halted
+      }
+      5 => {
+        model.extractor.reset()
+        drawer.reset()
+      }
+      else => {
+        if rng.below(2) == 0 { ask = some_asks[rng.below(some_asks.size)] }
+        expect drawer.reply(ask) == model.reply(ask)
+      }
+    }
+
+    expect drawer.yield() == model.extractor.yield and drawer.halted() == model.extractor.halted
+    expect drawer.warnings() == model.extractor.warnings()
+    expect drawer.spent() == model.spent
+      and drawer.spent() + drawer.unspent() == drawer.yield().bits
+  }
+}
+
+fn halt_of(call: fn() fails Halted) -> Halted? {
+  call() catch halted { return halted }
+  none
 }
