@@ -89,10 +89,14 @@ pub fn Drawer.bits(edit self, count: Size) -> List<Bool> fails Halted | Shortage
 }
 
 fn Drawer.deal<Item: Copy>(edit self, count: Size, items: [Item]) -> List<Item> {
+  proved require count <= items.size
+
   requests.positions(@choose(:pick(count, items.size))).map(position => items[position])
 }
 
 fn Drawer.choose(edit self, request: Request) -> List<u64> {
+  proved require request.is_possible()
+
   if @halted() is some(halted) { fail halted }
   request.choices(@purse.draw(request))
 }

@@ -12,7 +12,8 @@ Shortage is Shown {
 }
 
 // How far a request had got when it ran short.
-data Progress { request: Request, draw: Draw }
+type Progress { request: Request, draw: Draw }
+  claim @draw.outcomes.value() == @request.total()
 
 pub type Purse {
   // Those before `next` are spent.
@@ -50,14 +51,21 @@ pub fn Purse.spend(edit self, count: Size) -> List<Bool> fails Shortage {
 // Draws one of a request's outcomes, carrying on from any progress that it has made. Bits are spent
 // a whole round at a time, so the rounds are the same however early it's asked.
 pub fn Purse.draw(edit self, request: Request) -> Nat fails Shortage {
+  proved require request.is_possible()
+  claim if succeeds { result.value() < request.total() }
+
   var draw = @progress_of(request) else @first_try(request)
   loop {
+    invariant draw.outcomes.value() == request.total()
+
     if draw.advance(@spend(draw.wanted())) is some(outcome) { return outcome }
     @progress = Progress { request, draw }
   }
 }
 
 fn Purse.first_try(self, request: Request) -> Draw {
+  proved require request.is_possible()
+
   if request.estimated_bits() is some(fewest) { @check_for(fewest) }
   Draw(request.outcomes())
 }
