@@ -2,7 +2,7 @@
 
 import big { Nat }
 import ./requests { Request }
-import ./uniform { Draw }
+import ./uniform { Draw, ends_at, is_hit, outcome_from }
 
 // A request ran short. With fewer than `needed` new bits, it would surely fail again.
 pub data Shortage { needed: Int } where needed >= 1
@@ -25,11 +25,19 @@ pub type Purse {
 }
   claim @next <= @bits.size
 
-pub fn Purse.new() -> Purse { Purse {} }
+pub fn Purse.new() -> Purse {
+  claim result.spent == 0 and result.unspent().size == 0
+  claim every request: Request { result.seen_by(request).size == 0 }
+
+  Purse {}
+}
 
 pub fn Purse.unspent(self) -> [Bool] { @bits[@next..] }
 
 pub fn Purse.add(edit self, bits: [Bool]) {
+  claim @unspent() == (old self).unspent() + bits and @spent == old @spent
+  claim identical(@progress, old @progress)
+
   // Dropping the spent bits moves the rest, so it waits until they're the greater part.
   if @next > @bits.size / 2 {
     @bits.remove_range(0, @next)
@@ -52,12 +60,23 @@ pub fn Purse.spend(edit self, count: Size) -> List<Bool> fails Shortage {
 // a whole round at a time, so the rounds are the same however early it's asked.
 pub fn Purse.draw(edit self, request: Request) -> Nat fails Shortage {
   proved require request.is_possible()
-  claim if succeeds { result.value() < request.total() }
+  claim @has_paid_for(request, old self)
+
+  // It follows the rule, on all the bits that it has read in this try and in earlier ones.
+  claim if succeeds {
+    all = @read_for(request, old self)
+    ends_at(all, request.total()) and result.value() == outcome_from(all, request.total())
+  }
+
+  claim if succeeds { @seen_by(request).size == 0 }
+  claim if fails Shortage(short) { @ran_short(short, request, old self) }
 
   var draw = @progress_of(request) else @first_try(request)
   loop {
-    invariant draw.outcomes.value() == request.total()
+    invariant draw.outcomes.value() == request.total() and @has_paid_for(request, old self)
+    invariant draw.seen == @seen_by(request) and draw.seen == @read_for(request, old self)
 
+    proof uniform.fewer_bits_never_hit(draw)
     if draw.advance(@spend(draw.wanted())) is some(outcome) { return outcome }
     @progress = Progress { request, draw }
   }
@@ -77,4 +96,44 @@ fn Purse.check_for(self, count: Int) {
 fn Purse.progress_of(self, request: Request) -> Draw? {
   progress = try @progress
   if progress.request == request { progress.draw } else { none }
+}
+
+// The claims above are written in terms of these definitions, which are never compiled.
+
+// The bits that a request would carry on from.
+pub spec fn Purse.seen_by(self, request: Request) -> [Bool] {
+  if @progress is some(progress) and progress.request == request { progress.draw.seen } else { [] }
+}
+
+// The bits that a request carried on from, and those that have been spent since.
+pub spec fn Purse.read_for(self, request: Request, before: Purse) -> [Bool] {
+  before.seen_by(request) + @spent_since(before)
+}
+
+spec fn Purse.spent_since(self, before: Purse) -> [Bool] {
+  before.unspent()[..max(before.unspent().size - @unspent().size, 0)]
+}
+
+// Whether just the oldest bits have gone, and no other request can read them. If none have gone,
+// nothing has changed.
+pub spec fn Purse.has_paid_for(self, request: Request, before: Purse) -> Bool {
+  before.unspent() == @spent_since(before) + @unspent()
+    and @spent == before.spent + @spent_since(before).size
+    and if @spent == before.spent {
+      identical(self, before)
+    } else {
+      if @progress is some(progress) { progress.request == request }
+    }
+}
+
+// Whether a request has kept all that it read, and asks for no more than the rule needs. Larger
+// requests are left out of that, since their figure may come from floating point.
+pub spec fn Purse.ran_short(self, short: Shortage, request: Request, before: Purse) -> Bool {
+  @has_paid_for(request, before)
+    and @seen_by(request) == @read_for(request, before)
+    and every more: [Bool] {
+      if request.count() <= 100 and more.size < @unspent().size + short.needed {
+        not is_hit(@seen_by(request) + more, request.total())
+      }
+    }
 }

@@ -63,7 +63,7 @@ pub fn positions(choices: [u64]) -> List<Int> {
   picked
 }
 
-fn Request.count(self) -> Size {
+pub fn Request.count(self) -> Size {
   match self {
     :numbers(count, _, _) | :pick(count, _) => count
   }

@@ -81,7 +81,20 @@ proof fn reading_on(draw: Draw, more: [Bool]) {
   dividing(taken, outcomes, value)
 }
 
-pub proof fn dividing(whole: Int, divisor: Int, rest: Int) {
+pub proof fn fewer_bits_never_hit(draw: Draw) {
+  claim every count: Int, more: [Bool] {
+    if draw.wants(count) and more.size < count {
+      not is_hit(draw.seen + more, draw.outcomes.value())
+    }
+  } by {
+    if draw.wants(count) and more.size < count {
+      big.power_of_two_is_monotonic(more.size, count - 1)
+      reading_on(draw, more)
+    }
+  }
+}
+
+proof fn dividing(whole: Int, divisor: Int, rest: Int) {
   require whole >= 0, divisor >= 1, rest >= 0
   claim (whole * divisor + rest) / divisor == whole + rest / divisor
   claim (whole * divisor + rest) % divisor == rest % divisor
