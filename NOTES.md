@@ -40,7 +40,8 @@
 - If two symbols tie as a window's commonest, which takes a limit below 50%, a `:lopsided` warning
   or halt names the lower one.
 - Under `:markov` each block stands alone, so a block of fewer than four symbols gives no bits.
-- A copy of an extractor has the same symbols waiting, so both give out those bits.
+- A copy of an extractor has the same symbols waiting, so both give out those bits. A copy of a
+  drawer has the same unspent bits too, so both give the same answers.
 - `take_bytes` puts a byte's first bit highest.
 - A request gives its whole answer or fails: first if it's impossible, then if output has halted,
   and then if it runs short. A request that spends no bits changes nothing.
@@ -51,4 +52,6 @@
 - Two requests are the same if they ask for as many numbers from the same range, or for as many
   items from lists of the same length. The items aren't compared, since they may be of any type.
 - A range whose low end is above its high end is impossible even if I ask for no numbers from it.
+- A first try at more than 100 numbers or items gets its figure from logarithms, rounded so that
+  it's never too high. It can be a little low, and the next try then says so.
 - A count is a `Size`. A negative one is the caller's mistake and panics, as a bad option does.

@@ -3,7 +3,8 @@
 A Stet package that extracts fair bits from crooked coins, dice and noise readings, without knowing
 their bias. You feed in symbols, which can be any Ints, and declare whether they're `:independent`
 or `:markov`, meaning that each may depend on the one before. If that's true, then for a given
-number of symbols, all outputs of the same length are exactly equally likely.
+number of symbols, all outputs of the same length are exactly equally likely. A drawer turns those
+bits into numbers, a raffle's winners or a shuffled deck.
 
 It can't confirm your declaration, and it claims no cryptographic strength.
 
@@ -45,6 +46,98 @@ recover. Don't choose when to finish or reset by looking at the symbols, since t
 A halt discards the rest of its chunk. So if you reset whenever a push fails, your chunks decide
 where each reset falls, and that changes the bits. To avoid it, reset and then push the chunk's last
 `extractor.yield.fed - halted.after` symbols again. The figures count those as fed twice.
+
+## Drawing numbers, picks and shuffles
+A `Drawer` takes the same declarations and options as an extractor, and keeps the bits to answer
+your requests with. This is demo/deck.stet:
+
+```stet
+import dice/fairbits { Drawer, Shortage }
+
+// This stands in for a real die.
+fn roll(count: Size) -> List<Int> { List.filled_by(count, _ => 1 + Random.below(6)) }
+
+fn main() {
+  var deck = List<Text>()
+  for suit in "CDHS".chars {
+    for rank in "A23456789TJQK".chars { deck.push("{rank}{suit}") }
+  }
+
+  var drawer = Drawer(:independent)
+  loop {
+    shuffled = drawer.shuffle(deck) catch Shortage(short) {
+      // A roll gives about two bits, but a short batch gives fewer, and one roll alone gives none.
+      count = max(short.needed / 2, 20)
+      Console.print("Rolling {count} times ({short}).")
+      drawer.push(roll(count))
+      drawer.finish()
+      continue
+    }
+
+    for warning in drawer.warnings() { Console.print("Warning: {warning}.") }
+    Console.print(shuffled.join(" "))
+    return
+  }
+}
+```
+
+| Call | What it gives |
+|-|-|
+| `drawer.number(low, high)` | A number from `low` to `high`, both included. They can be any Ints. |
+| `drawer.numbers(count, low, high)` | That many such numbers, which may repeat. |
+| `drawer.pick(count, items)` | Copies of that many items, in random order, with no position picked twice. |
+| `drawer.shuffle(items)` | A pick of the whole list. |
+| `drawer.bits(count)` | The oldest unspent bits, in the extractor's order. |
+| `drawer.spent()`, `drawer.unspent()` | Counts of bits, which add up to `drawer.yield().bits`. |
+| `push(symbols)`, `finish()`, `reset()`, `warnings()`, `halted()`, `yield()` | As for an extractor. |
+
+On average a request spends under two bits more than the base-2 logarithm of its number of outcomes,
+so ask for several numbers at once if you can. Given the bits, a shuffle of 10,000 items takes about
+7 ms, and a million separate numbers from 1 to 6 take 0.2 seconds.
+
+A request gives its whole answer, or fails with the first of these that applies:
+
+1. `Impossible`, which is `:empty_range(low, high)` or `:too_few_items(count, size)`. This changes
+   nothing.
+2. `Halted`, even if there are bits to spare. This changes nothing either. A reset keeps the unspent
+   bits, and the progress of a request that ran short.
+3. `Shortage`, if it needs at least `needed` more bits. Waiting symbols don't count, and a request
+   never finishes the input for you.
+
+A first try with fewer bits than it could possibly need spends none. Otherwise a request that runs
+short may have spent some, and the same request carries on from there. You can ask for something
+else instead, and once that spends a bit, the first one's progress is gone. Both are fair. Throwing
+away an answer that you don't like isn't.
+
+### Checking a raffle
+Before you roll, publish the declaration, the options, the entrants in order and the requests. Then
+publish the rolls, and where each finish and reset came. An extractor that's fed the same gives the
+bits. Each request starts at the first unspent bit, and follows this rule:
+
+1. **List its bases.** For numbers, there's one of `high - low + 1` for each number. For a pick from
+   n items they're n, n - 1, n - 2 and so on, one for each item picked. For bits, each is 2. N is
+   their product, or 1 if there are none.
+2. **Read the fewest bits that make a hit.** Read as a binary number with the first highest, k bits
+   make X. That's a hit if X < N × floor(2^k / N). If N is 1, no bits are read, and X is 0.
+3. **Split X into choices.** Divide it by the last base, and the remainder is the last choice.
+   Divide the quotient by the base before for the choice before, and so on to the first. Ignore the
+   final quotient.
+4. **Read off the answer.** A number is `low` plus its choice, and a bit is its choice. For a pick,
+   take the list's places in turn from the first, one for each choice, and swap the item there with
+   the one that many places further on. Those places then hold the pick, in order.
+
+For example, the rolls 6, 2, 6, 6, 1, 4, 6, 3, 6, 6, 5, 2 and a finish give 001100101001010000, for
+an independent source with the defaults.
+
+- A pick of 2 from A to H has the bases 8 and 7, so N is 56. The six bits 001100 make 12, which is a
+  hit. That's 1 × 7 + 5, so the choices are 1 and 5. A swaps with B, and then from second place with
+  G. The winners are B and G.
+- A number from 1 to 5 comes next. 101 makes 5, which isn't below 5, but 1010 makes 10, which is
+  below 15. Its remainder by 5 is 0, so the number is 1.
+
+If you gave up on a request that ran short, also publish `drawer.spent()` at that point, since the
+next request starts there. It's easier to trust a raffle that repeats each request until it
+succeeds.
 
 ## Options
 `method` is `:rank`, the default, which ranks each block among all its rearrangements (Elias), or
@@ -125,6 +218,22 @@ These hold for both methods and both declarations, with any symbols, block size 
   are exact.
 - `take_bytes` loses and repeats no bit, and puts each byte's first bit highest.
 
+For a drawer:
+
+- Its bits are those that an extractor would give. It spends them in order, and the spent and
+  unspent ones add up to the yield's. A request never changes the input.
+- **Every answer follows the rule above,** for the bits that its request spent in that try and in
+  those that it carried on from. A request that runs short keeps all that it has read, and so do a
+  push, a finish and a reset. A run of bits has at most one place where a request can end.
+- **Given fair bits, that rule makes all of a request's answers exactly equally likely,** whatever
+  number of bits it spends. That's three laws: each outcome comes from as many runs of bits as any
+  other, each series of choices from one outcome, and each unpicked position from one choice.
+- Numbers are in their range, and no position is picked twice.
+- A request fails with `Impossible` exactly when it's impossible, and otherwise with `Halted`
+  exactly when output has halted. Neither changes anything, and only a reset lifts a halt.
+- For bits, and for up to 100 numbers or items, fewer new bits than a shortage asks for can't be
+  enough.
+
 ### Where the proofs stop
 - The prover doesn't deal in probabilities. It shows that each input that gives one output has a
   partner of its own that gives any other of that length. The partner has the same symbols, and
@@ -133,9 +242,11 @@ These hold for both methods and both declarations, with any symbols, block size 
 - They're about calls that return. Indexes and sums that aren't proved safe are checked at run time,
   and so are the ranges of the options.
 - They rely on the claims of Stet's own libraries, such as its big numbers.
+- Picks and shuffles are proved for lists of Ints. The code is the same for other types.
 
 The fairness law is `outputs_are_equally_likely`, in proved.stet. It's about the ledger in
 proofs/ledger.stet, which the Extractor is proved to follow, and proofs/twins.stet gives the idea.
+The drawer's three laws are in proofs/uniform.stet and proofs/requests.stet.
 
 ## What's only tested
 - The rest of when a warning is given and what it says, and that none is given without cause. That's
@@ -145,6 +256,14 @@ proofs/ledger.stet, which the Extractor is proved to follow, and proofs/twins.st
 - That the defaults are those given above.
 - How many bits a die gives for each roll, and `bits_per_symbol()`.
 - That blocks of 65,536 symbols are extracted without a panic.
+- That the laws add up over a drawer's whole session, so that answers stay fair whatever earlier
+  requests gave or reported, and don't depend on how early you asked. Fairness is counted exactly
+  over every input of 15 coin flips, with rolling on and with giving up.
+- How many bits requests spend on average, and how long they take.
+- A shortage's exact figure, that a larger request's is never too high, and that a first try with
+  too few bits spends none.
+- That a drawer passes on its extractor's warnings, figures and halts. That and its answers are
+  compared with a plain account of the rule, over generated calls.
 
 As a check on the claims themselves, the tests also count fairness exactly over every input of
 several lengths, up to 14 coin flips or 8 rolls of a small die, and give long outputs a chi-square

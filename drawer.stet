@@ -96,7 +96,7 @@ pub fn Drawer.number(edit self, low: Int, high: Int) -> Int fails Impossible | H
   @numbers(1, low, high)[0]
 }
 
-// `count` numbers from `low` to `high`, which may repeat. They cost fewer bits than separate ones.
+// `count` numbers from `low` to `high`, which may repeat. One request wastes fewer bits than many.
 pub fn Drawer.numbers(edit self, count: Size, low: Int, high: Int) -> List<Int>
     fails Impossible | Halted | Shortage {
   claim (fails Impossible(_)) == (low > high)

@@ -161,6 +161,13 @@ test "a shuffle carries on from a pick of the whole list" {
   expect drawer.shuffle(["A", "B", "C"]) == ["C", "A", "B"]
 }
 
+test "the raffle in README.md" {
+  var drawer = finished(twelve)
+  expect drawer.pick(2, "ABCDEFGH".char_list()) == ['B', 'G']
+  expect drawer.number(1, 5) == 1
+  expect drawer.spent() == 10
+}
+
 data Entrant { name: Text, tickets: List<F64> }
 
 test "a list of any type can be picked from, and is left as it was" {

@@ -1,4 +1,5 @@
-// Extracts fair bits from crooked coins, dice and noise readings, without knowing their bias.
+// Extracts fair bits from crooked coins, dice and noise readings, without knowing their bias, and
+// draws numbers, picks and shuffles with them.
 //
 // A symbol is any Int. If the source is what you declare it to be, then for a given number of
 // symbols, all outputs of the same length are exactly equally likely. Nothing here can confirm that
