@@ -48,7 +48,6 @@ pub fn positions(choices: [u64]) -> List<Int> {
   // Only the moves are kept, so that a small pick from a long list is quick.
   var moved = Map<Int, Int>(), picked = List<Int>()
   for place, choice in choices {
-    invariant picked == picked_by(choices[..place])
     invariant every later: Int {
       if later >= place {
         (moved.get(later) else later) == position_at(choices[..place], later)

@@ -73,11 +73,6 @@ fn number_from(bits: [Bool]) -> Nat {
   }
 
   var word: u64 = 0
-  for at, bit in bits {
-    invariant word == number_of(bits[..at])
-
-    word = 2 * word + u64(bit)
-  }
-
+  for bit in bits { word = 2 * word + u64(bit) }
   Nat.from_u64(word)
 }

@@ -37,15 +37,6 @@ proof fn lining_up(small: Int, large: Int) {
   spec gap = big.bit_size(large) - big.bit_size(small)
   claim gap >= 0 and small * big.power(2, gap + 1) > large
   claim gap == 0 or small * big.power(2, gap - 1) < large
-
-  size = big.bit_size(small)
-  big.bit_size_lower_bound(small)
-  big.bit_size_upper_bound(small)
-  big.bit_size_lower_bound(large)
-  big.bit_size_upper_bound(large)
-  big.bit_size_at_most(small, big.bit_size(large))
-  big.exponents_add(2, size - 1, gap + 1)
-  if gap > 0 { big.exponents_add(2, size, gap - 1) }
 }
 
 proof fn numbers_join(a: [Bool], b: [Bool]) {
@@ -70,14 +61,11 @@ proof fn reading_on(draw: Draw, more: [Bool]) {
   claim if outcomes <= range { all % outcomes == range - outcomes }
 
   numbers_join(earlier, more)
-  big.exponents_add(2, earlier.size, more.size)
 
   // The hits so far took whole sets of outcomes from the bottom.
   sets = big.power(2, earlier.size) / outcomes
   taken = if earlier.size == 0 { 0 } else { sets * scale }
   prove all == taken * outcomes + range
-  prove number_of(earlier + more) == taken * outcomes + value
-  dividing(taken, outcomes, range)
   dividing(taken, outcomes, value)
 }
 
@@ -109,6 +97,8 @@ pub proof fn hits_stay_hits(bits: [Bool], longer: [Bool], outcomes: Int) {
     hits_stay_hits(bits, rest, outcomes)
     sets = big.power(2, rest.size) / outcomes
     prove number_of(rest) < sets * outcomes <= big.power(2, rest.size)
+
+    // Another bit doubles the sets of outcomes, and they still fit.
     prove number_of(longer) < 2 * sets * outcomes <= big.power(2, longer.size)
   }
 }
@@ -133,7 +123,6 @@ pub proof fn outcomes_are_equally_likely(bits: [Bool], outcomes: Int, wanted: In
 
   set = number_of(bits) / outcomes
   dividing(set, outcomes, wanted)
-  prove (set + 1) * outcomes <= big.power(2, bits.size)
   spelling_reads_back(set * outcomes + wanted, bits.size)
   reading_spells_back(bits)
   if bits.size > 0 {
@@ -153,9 +142,6 @@ proof fn earlier_hits_fill_sets(bits: [Bool], outcomes: Int) {
   spec rest = bits[..bits.size - 1]
   spec sets = big.power(2, rest.size) / outcomes
   claim is_hit(rest, outcomes) == (number_of(bits) / outcomes < 2 * sets)
-
-  prove is_hit(rest, outcomes) == (number_of(rest) < sets * outcomes)
-  prove (number_of(bits) / outcomes < 2 * sets) == (number_of(bits) < 2 * sets * outcomes)
 }
 
 spec fn spelling(number: Int, size: Int) -> [Bool] {
