@@ -1,8 +1,16 @@
 # Notes
 
 ## Open questions about the spec
-- If a request runs short, and I ask for something else and then come back to it, should it still
-  carry on? For now it does unless the other request spent bits. Then its progress is gone.
+- Should taking back the symbol that tripped a check lift the halt? The ticket says that the checks
+  forget it, but rule 4 says that only a reset lifts one. For now the rule wins, so while output has
+  halted I can only take back what I fed after the trip.
+- Should I be able to take back a symbol that was used, or that let earlier ones be used by ending a
+  block? For now I can't. Bits that are out can't be recalled, and giving them again would break
+  rule 1. The limit is the same in two cases where it could be looser:
+  - A drawer hasn't spent those bits yet. Otherwise how early I asked would decide what I can take
+    back, and so change my answers, against rule 9.
+  - The used symbols had no bits. Otherwise a Markov source that has fallen into a cycle would fill
+    the memory of a program that never takes anything back.
 
 ## Rules that must always hold
 1. If my source is what I declared, all outputs of the same length are exactly equally likely,
@@ -23,6 +31,10 @@
 9. If I repeat each request until it succeeds, the answers don't depend on my chunks or on how early
    I asked, as long as my finishes and resets come after the same symbols.
 10. A drawer's spent and unspent bits add up to the yield's bits.
+11. Once I've taken back the wrong symbols and fed the right ones, I get the same bits, answers,
+    figures and warnings as if I'd typed them correctly. So in the rules above, my source and my
+    input are the symbols that I haven't taken back.
+12. If taking back fails, nothing changes.
 
 ## Other rules
 - Exactness wins over halting. A check that halted on the order of a block's symbols would bias the
@@ -45,6 +57,8 @@
 - `take_bytes` puts a byte's first bit highest.
 - A request gives its whole answer or fails: first if it's impossible, then if output has halted,
   and then if it runs short. A request that spends no bits changes nothing.
+- A request that ran short carries on when I come back to it, unless another request has spent bits
+  in between. Then its progress is gone.
 - A shortage's figure is at least 1, and with fewer new bits the request would surely fail again. A
   first try with fewer bits than it could possibly need spends none.
 - On average a request spends under two bits more than the base-2 logarithm of its outcomes.
@@ -55,3 +69,6 @@
 - A first try at more than 100 numbers or items gets its figure from logarithms, rounded so that
   it's never too high. It can be a little low, and the next try then says so.
 - A count is a `Size`. A negative one is the caller's mistake and panics, as a bad option does.
+- A finish that's refused because output had already halted changes nothing, so it doesn't limit
+  what I can take back. Any other finish or reset does, even if nothing was waiting.
+- Taking back never fails with `Halted`. Taking back none succeeds even while output has halted.
