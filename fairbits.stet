@@ -12,6 +12,7 @@ import ./drawer
 import ./health { Monitor }
 import ./proofs/ledger { Ledger, joined, settling_moves_the_waiting }
 import ./purse
+import ./tape { Tape }
 
 pub type Dependence = blocks.Dependence
 pub type Method = blocks.Method
@@ -56,6 +57,22 @@ Halted is Shown {
   fn text(self) -> Text { "output halted after {@after} symbols: {@cause}" }
 }
 
+// It was asked to take back `count` symbols, and could only have taken back `most`.
+pub data TooFarBack { count: Size, most: Size }
+
+TooFarBack is Shown {
+  fn text(self) -> Text { "can't take back {@count}: the most is {@most}" }
+}
+
+// An extractor's state between two blocks, and the symbols that it has been fed since.
+type Checkpoint {
+  monitor: Monitor,
+  held: List<Bool>,
+  yield: Yield,
+  ledger: ProofOnly<Ledger>,
+  since: Tape = Tape(),
+}
+
 // Turns a stream of symbols into bits, a block at a time.
 //
 // A source can die partway through a block, and the health checks only see that in the blocks that
@@ -66,6 +83,9 @@ pub type Extractor {
   monitor: Monitor,
   block: List<Int> = [],
   held: List<Bool> = [],
+  // Taking back goes back to this, and feeds in the symbols that stay. If there's none, the next
+  // symbol makes one.
+  checkpoint: Checkpoint? = none,
   pub readonly halted: Halted? = none,
   pub readonly yield: Yield = Yield {},
   // Proofs keep the whole history here. It takes no room when the program runs.
@@ -184,6 +204,7 @@ pub fn Extractor.finish(edit self, edit bits: List<Bool>) fails Halted {
     health.reports_window(@warnings(), @ledger.checked(), @options.limits)
   }
 
+  @checkpoint = none
   if @halted is none { @end_block(edit bits) }
   if @halted is some(halted) { fail halted }
   @monitor.finish()
@@ -218,6 +239,49 @@ pub fn Extractor.reset(edit self) {
   @discard_waiting()
   @monitor = Monitor(@options.limits)
   @halted = none
+  @checkpoint = none
+}
+
+// Takes back the last `count` symbols as though they'd never been fed, or fails and changes
+// nothing. It can't undo a finish, a reset, a halt or the use of any symbols. Only use it to
+// correct the record of what the source showed, since dropping real symbols biases the bits.
+pub fn Extractor.take_back(edit self, count: Size) fails TooFarBack {
+  most = @reach()
+  if count > most { fail TooFarBack { count, most } }
+  if count == 0 { return }
+
+  if @halted is none {
+    @replay(most - count)
+  } else {
+    @yield.fed -= count
+    @yield.discarded -= count
+  }
+}
+
+// How many symbols can be taken back.
+fn Extractor.reach(self) -> Size {
+  if @halted is some(halted) { @yield.fed - halted.after } else { @checkpoint?.since.size else 0 }
+}
+
+// Goes back to the checkpoint, and feeds in the first `count` of the symbols since.
+fn Extractor.replay(edit self, count: Size) {
+  Checkpoint { monitor, held, yield, ledger: earlier, since } =
+    @checkpoint.take() else panic("symbols within reach have a checkpoint")
+  self = Extractor {
+    dependence: @dependence,
+    options: @options,
+    monitor,
+    held,
+    yield,
+    ledger: earlier,
+  }
+
+  // They gave out no bits the first time, so this stays empty.
+  var bits = List<Bool>(), left = count
+  for run in since.runs {
+    for _ in 0..min(run.count, left) { @feed(run.symbol, edit bits) }
+    left -= min(run.count, left)
+  }
 }
 
 fn Extractor.feed(edit self, symbol: Int, edit bits: List<Bool>) {
@@ -231,6 +295,7 @@ fn Extractor.feed(edit self, symbol: Int, edit bits: List<Bool>) {
       and gave(old @ledger, @ledger, old bits, bits)
   }
 
+  if @halted is none { @record(symbol) }
   @ledger = proof_only(Ledger { ..@ledger, open: @ledger.open + [symbol] })
   @yield.fed += 1
   if @halted is not none {
@@ -241,7 +306,21 @@ fn Extractor.feed(edit self, symbol: Int, edit bits: List<Bool>) {
   @yield.waiting += 1
   @monitor.watch(symbol)
   @block.push(symbol)
-  if @block.size == @options.block_size { @end_block(edit bits) }
+  if @block.size < @options.block_size { return }
+
+  used = @yield.used
+  @end_block(edit bits)
+
+  // Bits that are out can't be recalled, and only a reset may lift a halt.
+  if @yield.used > used or @halted is not none { @checkpoint = none }
+}
+
+fn Extractor.record(edit self, symbol: Int) {
+  if @checkpoint is none {
+    @checkpoint = Checkpoint { monitor: @monitor, held: @held, yield: @yield, ledger: @ledger }
+  }
+
+  if edit @checkpoint is some(checkpoint) { checkpoint.since.push(symbol) }
 }
 
 fn Extractor.end_block(edit self, edit bits: List<Bool>) {

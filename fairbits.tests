@@ -689,3 +689,115 @@ test "the warnings and the reason for a halt agree with a plain account" (
     expect extractor.halted == plain.cause.map(cause => Halted { cause, after: halted_after })
   }
 }
+
+const twelve: List<Int> = [6, 2, 6, 6, 1, 4, 6, 3, 6, 6, 5, 2]
+const their_bits = "001100101001010000"
+
+fn Extractor.told(self) -> List<Text> { @warnings().map(warning => "{warning}") }
+
+test "two swapped rolls are taken back and put right" {
+  var extractor = Extractor(:independent), bits = List<Bool>()
+  extractor.push([6, 2, 6, 6, 1, 4, 6, 3, 6, 6, 2, 5], edit bits)
+  extractor.take_back(2)
+  expect extractor.yield == Yield { fed: 10, waiting: 10 }
+
+  extractor.push([5, 2], edit bits)
+  extractor.finish(edit bits)
+  expect spelled(bits) == their_bits and extractor.yield == Yield { fed: 12, used: 12, bits: 18 }
+}
+
+test "no more can be taken back than was fed" {
+  var extractor = Extractor(:independent), bits = List<Bool>()
+  expect extractor.take_back(0) succeeds
+  expect extractor.take_back(1) fails TooFarBack { count: 1, most: 0 }
+
+  extractor.push(twelve, edit bits)
+  expect extractor.take_back(13) fails TooFarBack { count: 13, most: 12 }
+  expect extractor.yield.waiting == 12
+  extractor.take_back(12)
+  expect extractor.yield == Yield {}
+}
+
+expect "{TooFarBack { count: 13, most: 12 }}" == "can't take back 13: the most is 12"
+
+test "taking back stops at a finish or a reset" {
+  is_reset = each(false, true)
+  var extractor = Extractor(:independent), bits = List<Bool>()
+  extractor.push(twelve, edit bits)
+  if is_reset { extractor.reset() } else { extractor.finish(edit bits) }
+  extractor.push([3, 1, 4], edit bits)
+  expect extractor.take_back(4) fails TooFarBack { count: 4, most: 3 }
+
+  extractor.take_back(3)
+  expect extractor.yield
+    == if is_reset {
+      Yield { fed: 12, discarded: 12 }
+    } else {
+      Yield { fed: 12, used: 12, bits: 18 }
+    }
+}
+
+test "a warning goes with the symbols that caused it, and the one that it replaced comes back" {
+  var extractor = Extractor(:independent), bits = List<Bool>()
+  extractor.push(List.filled(33, 5) + [1] + List.filled(40, 6), edit bits)
+  expect extractor.told() == ["the source showed 6 for 40 symbols in a row"]
+  extractor.take_back(5)
+  expect extractor.told() == ["the source showed 6 for 35 symbols in a row"]
+  extractor.take_back(4)
+  expect extractor.told() == ["the source showed 5 for 33 symbols in a row"]
+  extractor.take_back(34)
+  expect extractor.told().is_empty() and extractor.yield.fed == 31
+}
+
+test "taking back reopens a block whose bits are still held" {
+  var extractor = Extractor(:independent), bits = List<Bool>()
+  extractor.push(twelve + List.filled(200, 3) + cycled(twelve, 48), edit bits)
+  expect extractor.yield.waiting == 260
+  expect extractor.told() == [
+    "the source showed 3 for 200 symbols in a row",
+    "the source showed 3 for 205 of 256 symbols",
+    "the source repeated a cycle of 12 for 48 symbols",
+  ]
+
+  extractor.take_back(248)
+  extractor.finish(edit bits)
+  expect spelled(bits) == their_bits and extractor.yield == Yield { fed: 12, used: 12, bits: 18 }
+  expect extractor.told().is_empty()
+}
+
+test "the symbol that let a block be used can't be taken back, so no bit is given twice" {
+  symbols = rolls(1, [1.0; 6], 515)
+  var extractor = Extractor(:independent), bits = List<Bool>()
+  extractor.push(symbols[..511], edit bits)
+  expect extractor.take_back(512) fails TooFarBack { count: 512, most: 511 }
+
+  extractor.push(symbols[511..], edit bits)
+  expect extractor.take_back(4) fails TooFarBack { count: 4, most: 3 }
+  extractor.take_back(3)
+  extractor.push(symbols[512..], edit bits)
+  extractor.finish(edit bits)
+  expect bits == extract(symbols, :independent).bits
+}
+
+test "taking back never lifts a halt, but does forget what was discarded after it" {
+  var extractor = Extractor(:independent), bits = List<Bool>()
+  expect extractor.push(List.filled(260, 6), edit bits) fails Halted { after: 256, .. }
+  expect extractor.finish(edit bits) fails Halted { after: 256, .. }
+  expect extractor.take_back(5) fails TooFarBack { count: 5, most: 4 }
+  expect extractor.take_back(0) succeeds
+
+  extractor.take_back(4)
+  expect extractor.yield == Yield { fed: 256, discarded: 256 }
+  expect extractor.push(twelve, edit bits) fails Halted { after: 256, .. }
+}
+
+test "many blocks of a stuck key can be taken back if they haven't tripped a check" {
+  symbols = rolls(1, [1.0; 6], 512)
+  var extractor = Extractor(:independent, Options { limits: Limits.never_halt() })
+  var bits = List<Bool>()
+  extractor.push(symbols + List.filled(5000, 6), edit bits)
+  extractor.take_back(5000)
+  extractor.finish(edit bits)
+  expect extract(symbols, :independent)
+    == Extraction { bits, yield: extractor.yield, warnings: extractor.warnings() }
+}

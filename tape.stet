@@ -1,0 +1,16 @@
+// Records symbols as runs, so that a source that's stuck for good takes no more room as it goes on.
+
+pub data Run { symbol: Int, count: Size }
+
+pub type Tape { pub readonly runs: List<Run> = [], pub readonly size: Size = 0 }
+
+pub fn Tape.new() -> Tape { Tape {} }
+
+pub fn Tape.push(edit self, symbol: Int) {
+  @size += 1
+  if edit @runs.last() is some(run) and run.symbol == symbol {
+    run.count += 1
+  } else {
+    @runs.push(Run { symbol, count: 1 })
+  }
+}
