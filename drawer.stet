@@ -1,6 +1,6 @@
 // Answers requests from the bits of an Extractor.
 
-import ./fairbits { Dependence, Extractor, Halted, Options, Warning, Yield }
+import ./fairbits { Dependence, Extractor, Halted, Options, TooFarBack, Warning, Yield }
 import ./proofs/ledger { Ledger }
 import ./purse { Purse, Shortage }
 import ./requests { Request, picked_by }
@@ -28,7 +28,9 @@ pub type Drawer { extractor: Extractor, purse: Purse }
     == @extractor.ledger.bits()[min(@purse.spent, @extractor.ledger.bits().size)..]
 
   // A request never touches the input.
-  claim every pub method except [push, finish, reset] { identical(@extractor, old @extractor) }
+  claim every pub method except [push, finish, reset, take_back] {
+    identical(@extractor, old @extractor)
+  }
 
   // Nothing but a reset lifts a halt, and nothing is spent until then.
   claim every pub method except [reset] {
@@ -75,6 +77,14 @@ pub fn Drawer.reset(edit self) {
   claim @extractor.ledger == (old @extractor).ledger.after_reset() and identical(@purse, old @purse)
 
   @extractor.reset()
+}
+
+// Takes back the last `count` symbols as an Extractor does, or fails and changes nothing. It keeps
+// the unspent bits, and the progress of a request that ran short.
+pub fn Drawer.take_back(edit self, count: Size) fails TooFarBack {
+  claim identical(@purse, old @purse)
+
+  @extractor.take_back(count)
 }
 
 pub fn Drawer.warnings(self) -> List<Warning> { @extractor.warnings() }

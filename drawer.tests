@@ -168,6 +168,39 @@ test "the raffle in README.md" {
   expect drawer.spent() == 10
 }
 
+test "a slip is corrected before the raffle" {
+  entrants = "ABCDEFGH".char_list()
+  var drawer = Drawer(:independent)
+  drawer.push([6, 2, 6, 6, 1, 4, 6, 3, 66])
+  drawer.push([5, 2])
+  expect drawer.pick(2, entrants) fails Shortage { needed: 6 }
+
+  drawer.take_back(1)
+  drawer.take_back(2)
+  drawer.push([6, 6, 5, 2])
+  drawer.finish()
+  expect drawer.pick(2, entrants) == ['B', 'G']
+  expect drawer.number(1, 5) == 1
+  expect drawer.spent() == 10 and drawer.unspent() == 8
+}
+
+test "a request that ran short carries on past a correction" {
+  var drawer = holding("1110")
+  expect drawer.number(1, 6) fails Shortage { needed: 1 }
+  drawer.push([1, 0])
+  expect drawer.take_back(3) fails TooFarBack { count: 3, most: 2 }
+  drawer.take_back(2)
+  drawer.give("1")
+  expect drawer.number(1, 6) == 1 + 0b11101 % 6
+}
+
+test "how much can be taken back doesn't depend on what has been asked for" {
+  var drawer = Drawer(:independent)
+  drawer.push(fair_rolls(1, 515))
+  if each(false, true) { _ = drawer.number(1, 6) }
+  expect drawer.take_back(4) fails TooFarBack { count: 4, most: 3 }
+}
+
 data Entrant { name: Text, tickets: List<F64> }
 
 test "a list of any type can be picked from, and is left as it was" {
@@ -427,7 +460,7 @@ test "a drawer agrees with an extractor and the plain rule" (
   var drawer = Drawer(dependence, options)
   var model = Model { extractor: Extractor(dependence, options) }
   for _ in 0..300 {
-    match rng.below(12) {
+    match rng.below(13) {
       0..=3 => {
         faces = [1, 2, 3, 6, 6, 6][rng.below(6)]
         symbols = List.filled_by(rng.below([4, 4, 12, 90][rng.below(4)]), _ => rng.below(faces))
@@ -441,6 +474,11 @@ test "a drawer agrees with an extractor and the plain rule" (
       5 => {
         model.extractor.reset()
         drawer.reset()
+      }
+      6 => {
+        count = rng.below(8)
+        expect refusal_of(() => drawer.take_back(count))
+          == refusal_of(() => model.extractor.take_back(count))
       }
       else => {
         if rng.below(2) == 0 { ask = some_asks[rng.below(some_asks.size)] }
@@ -457,5 +495,10 @@ test "a drawer agrees with an extractor and the plain rule" (
 
 fn halt_of(call: fn() fails Halted) -> Halted? {
   call() catch halted { return halted }
+  none
+}
+
+fn refusal_of(call: fn() fails TooFarBack) -> TooFarBack? {
+  call() catch refusal { return refusal }
   none
 }
