@@ -801,3 +801,75 @@ test "many blocks of a stuck key can be taken back if they haven't tripped a che
   expect extract(symbols, :independent)
     == Extraction { bits, yield: extractor.yield, warnings: extractor.warnings() }
 }
+
+// An extractor and its bits. Taking back is compared with keeping a copy after every symbol.
+type Session { extractor: Extractor, bits: List<Bool> = [] }
+
+fn Session.push(edit self, symbols: [Int]) {
+  @extractor.push(symbols, edit @bits) catch _ {}
+}
+
+fn Session.finish(edit self) {
+  @extractor.finish(edit @bits) catch _ {}
+}
+
+fn Session.outcome(self) -> Outcome {
+  Outcome {
+    bits: @bits,
+    yield: @extractor.yield,
+    halted: @extractor.halted,
+    warnings: @extractor.warnings(),
+  }
+}
+
+test "taking back agrees with an extractor that was never fed those symbols" (
+  seed: Int,
+  dependence: Dependence,
+  method: Method,
+  block_size: SmallBlock,
+) {
+  loud = Limits { ..Limits.never_halt(), warn_run: 2, warn_percent: 40, window: 11 }
+  options = Options { method, block_size, limits: each(loud, short_runs, small_windows) }
+  var rng = random.new(seed), real = Session { extractor: Extractor(dependence, options) }
+
+  // `earlier` has what `plain` was before each symbol that can still be taken back.
+  var plain = copy real, earlier = List<Session>()
+
+  // Some sessions go on for long between their finishes and resets.
+  calls = each(12, 200)
+  for _ in 0..200 {
+    call = rng.below(calls)
+    if call == 0 {
+      if plain.extractor.halted is none { earlier.clear() }
+      real.finish()
+      plain.finish()
+    } else if call == 1 {
+      earlier.clear()
+      real.extractor.reset()
+      plain.extractor.reset()
+    } else if call % 2 == 0 {
+      faces = rng.between(1, 4)
+      symbols = List.filled_by(rng.below(20), _ => call % 3 + rng.below(faces))
+      real.push(symbols)
+      for symbol in symbols {
+        before = plain.outcome()
+        earlier.push(plain)
+        plain.push([symbol])
+        after = plain.outcome()
+        if after.yield.used != before.yield.used or after.halted != before.halted {
+          earlier.clear()
+        }
+      }
+    } else {
+      count = rng.below(earlier.size + 2)
+      if count > earlier.size {
+        expect real.extractor.take_back(count) fails TooFarBack { count, most: earlier.size }
+      } else {
+        real.extractor.take_back(count)
+        for _ in 0..count { plain = earlier.pop() else panic("there are that many") }
+      }
+    }
+
+    expect real.outcome() == plain.outcome()
+  }
+}
