@@ -25,6 +25,9 @@ pub type Drawer = drawer.Drawer
 pub type Impossible = drawer.Impossible
 pub type Shortage = purse.Shortage
 
+// Making a checkpoint for each small block would slow every push down.
+const checkpoint_spacing = 256
+
 // One symbol has no order to draw on.
 pub type BlockSize = Int where it >= 2
 
@@ -64,11 +67,12 @@ TooFarBack is Shown {
   fn text(self) -> Text { "can't take back {@count}: the most is {@most}" }
 }
 
-// An extractor's state between two blocks, and the symbols that it has been fed since.
+// An extractor's state between two blocks, and the symbols of the blocks that have ended since.
 type Checkpoint {
   monitor: Monitor,
   held: List<Bool>,
   yield: Yield,
+  final: Size,
   ledger: ProofOnly<Ledger>,
   since: Tape = Tape(),
 }
@@ -86,6 +90,8 @@ pub type Extractor {
   // Taking back goes back to this, and feeds in the symbols that stay. If there's none, the next
   // symbol makes one.
   checkpoint: Checkpoint? = none,
+  // How many of the symbols fed can no longer be taken back.
+  final: Size = 0,
   pub readonly halted: Halted? = none,
   pub readonly yield: Yield = Yield {},
   // Proofs keep the whole history here. It takes no room when the program runs.
@@ -204,8 +210,11 @@ pub fn Extractor.finish(edit self, edit bits: List<Bool>) fails Halted {
     health.reports_window(@warnings(), @ledger.checked(), @options.limits)
   }
 
-  @checkpoint = none
-  if @halted is none { @end_block(edit bits) }
+  if @halted is none {
+    @make_final()
+    @end_block(edit bits)
+  }
+
   if @halted is some(halted) { fail halted }
   @monitor.finish()
   proof settling_moves_the_waiting(@ledger, true)
@@ -239,49 +248,48 @@ pub fn Extractor.reset(edit self) {
   @discard_waiting()
   @monitor = Monitor(@options.limits)
   @halted = none
-  @checkpoint = none
+  @make_final()
 }
 
 // Takes back the last `count` symbols as though they'd never been fed, or fails and changes
 // nothing. It can't undo a finish, a reset, a halt or the use of any symbols. Only use it to
 // correct the record of what the source showed, since dropping real symbols biases the bits.
 pub fn Extractor.take_back(edit self, count: Size) fails TooFarBack {
-  most = @reach()
+  most = @yield.fed - @final
   if count > most { fail TooFarBack { count, most } }
   if count == 0 { return }
 
   if @halted is none {
-    @replay(most - count)
+    @replay(count)
   } else {
     @yield.fed -= count
     @yield.discarded -= count
   }
 }
 
-// How many symbols can be taken back.
-fn Extractor.reach(self) -> Size {
-  if @halted is some(halted) { @yield.fed - halted.after } else { @checkpoint?.since.size else 0 }
-}
-
-// Goes back to the checkpoint, and feeds in the first `count` of the symbols since.
+// Goes back to the checkpoint, and feeds in all but the last `count` of the symbols since.
 fn Extractor.replay(edit self, count: Size) {
-  Checkpoint { monitor, held, yield, ledger: earlier, since } =
-    @checkpoint.take() else panic("symbols within reach have a checkpoint")
-  self = Extractor {
-    dependence: @dependence,
-    options: @options,
-    monitor,
-    held,
-    yield,
-    ledger: earlier,
-  }
+  var checkpoint = @checkpoint.take() else panic("symbols that aren't final have a checkpoint")
+  checkpoint.since.extend(@block)
+  @block.clear()
+  @monitor = take checkpoint.monitor
+  @held = take checkpoint.held
+  @yield = checkpoint.yield
+  @final = checkpoint.final
+  @ledger = checkpoint.ledger
 
-  // They gave out no bits the first time, so this stays empty.
-  var bits = List<Bool>(), left = count
-  for run in since.runs {
-    for _ in 0..min(run.count, left) { @feed(run.symbol, edit bits) }
+  // Any bits that come of this were given out the first time.
+  var repeated = List<Bool>(), left = checkpoint.since.size - count
+  for run in checkpoint.since.runs {
+    for _ in 0..min(run.count, left) { @feed(run.symbol, edit repeated) }
     left -= min(run.count, left)
   }
+}
+
+// Puts all the symbols so far out of reach, and out of any later replay.
+fn Extractor.make_final(edit self) {
+  @final = @yield.fed
+  @checkpoint = none
 }
 
 fn Extractor.feed(edit self, symbol: Int, edit bits: List<Bool>) {
@@ -295,7 +303,16 @@ fn Extractor.feed(edit self, symbol: Int, edit bits: List<Bool>) {
       and gave(old @ledger, @ledger, old bits, bits)
   }
 
-  if @halted is none { @record(symbol) }
+  if @checkpoint is none and @halted is none {
+    @checkpoint = Checkpoint {
+      monitor: @monitor,
+      held: @held,
+      yield: @yield,
+      final: @final,
+      ledger: @ledger,
+    }
+  }
+
   @ledger = proof_only(Ledger { ..@ledger, open: @ledger.open + [symbol] })
   @yield.fed += 1
   if @halted is not none {
@@ -306,21 +323,7 @@ fn Extractor.feed(edit self, symbol: Int, edit bits: List<Bool>) {
   @yield.waiting += 1
   @monitor.watch(symbol)
   @block.push(symbol)
-  if @block.size < @options.block_size { return }
-
-  used = @yield.used
-  @end_block(edit bits)
-
-  // Bits that are out can't be recalled, and only a reset may lift a halt.
-  if @yield.used > used or @halted is not none { @checkpoint = none }
-}
-
-fn Extractor.record(edit self, symbol: Int) {
-  if @checkpoint is none {
-    @checkpoint = Checkpoint { monitor: @monitor, held: @held, yield: @yield, ledger: @ledger }
-  }
-
-  if edit @checkpoint is some(checkpoint) { checkpoint.since.push(symbol) }
+  if @block.size == @options.block_size { @end_block(edit bits) }
 }
 
 fn Extractor.end_block(edit self, edit bits: List<Bool>) {
@@ -336,16 +339,31 @@ fn Extractor.end_block(edit self, edit bits: List<Bool>) {
   if @monitor.check(@block) is some(cause) {
     @discard_waiting()
     @halted = Halted { cause, after: @yield.fed }
+    @make_final()
     return
   }
 
   // A constant block has no bits, and is no sign of life.
   if not health.is_constant(@block) {
+    // Bits that are out can't be recalled, so using any symbols is final.
+    if @yield.waiting > @block.size { @final = @yield.fed }
     @release(edit bits)
     @held = blocks.bits_of(@block, @dependence, @options.method)
   }
 
+  @record_block()
   @block.clear()
+}
+
+// Adds the block that has ended to the checkpoint, or drops an old one that's no longer needed.
+fn Extractor.record_block(edit self) {
+  edit checkpoint = @checkpoint else return
+  age = checkpoint.since.size + @block.size
+  if @final == @yield.fed and age >= max(checkpoint_spacing, checkpoint.monitor.faces()) {
+    @checkpoint = none
+  } else {
+    checkpoint.since.extend(@block)
+  }
 }
 
 // Gives out the held bits, which came from the symbols that are waiting ahead of this block.

@@ -802,6 +802,33 @@ test "many blocks of a stuck key can be taken back if they haven't tripped a che
     == Extraction { bits, yield: extractor.yield, warnings: extractor.warnings() }
 }
 
+test "what's kept for taking back doesn't grow, even if the source sticks or cycles" {
+  rest = each(rolls(2, [1.0; 6], 5000), cycled([6], 5000), cycled([1, 2, 3], 5000))
+  options = Options { block_size: each(4, 256), limits: Limits.never_halt() }
+  var extractor = Extractor(each(Dependence.all), options), bits = List<Bool>()
+  extractor.push(rolls(1, [1.0; 6], 600) + rest, edit bits)
+  expect extractor.checkpoint is some(kept) and kept.since.runs.size <= 256
+}
+
+test "a slip can be corrected anywhere in a long stream, except in the last place of a block" {
+  dependence = each(Dependence.all)
+  options = Options { method: each(Method.all), block_size: each(5, 256) }
+  symbols = rolls(1, [1.0; 6], 1100)
+  var extractor = Extractor(dependence, options), bits = List<Bool>()
+  for at, symbol in symbols {
+    if (at + 1) % options.block_size != 0 {
+      extractor.push([66], edit bits)
+      extractor.take_back(1)
+    }
+
+    extractor.push([symbol], edit bits)
+  }
+
+  extractor.finish(edit bits)
+  expect extract(symbols, dependence, options)
+    == Extraction { bits, yield: extractor.yield, warnings: extractor.warnings() }
+}
+
 // An extractor and its bits. Taking back is compared with keeping a copy after every symbol.
 type Session { extractor: Extractor, bits: List<Bool> = [] }
 

@@ -105,6 +105,9 @@ pub fn Monitor.warnings(self) -> List<Warning> {
   [@stuck, @alternating, @lopsided, @trending, @cycling].filter_map(warning => warning)
 }
 
+// How many different symbols it's counting, which is what makes it slow to copy.
+pub fn Monitor.faces(self) -> Size { @counts.size }
+
 // Takes in the next symbol. What this notices depends on order, so it can only warn.
 pub fn Monitor.watch(edit self, symbol: Int) {
   claim every seen: [Int] {
