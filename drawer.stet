@@ -82,6 +82,9 @@ pub fn Drawer.reset(edit self) {
 // Takes back the last `count` symbols as an Extractor does, or fails and changes nothing. It keeps
 // the unspent bits, and the progress of a request that ran short.
 pub fn Drawer.take_back(edit self, count: Size) fails TooFarBack {
+  claim fails == (count > (old @extractor).reach())
+  claim if fails { identical(self, old self) }
+  claim if succeeds { @extractor.ledger == (old @extractor).ledger_before(count) }
   claim identical(@purse, old @purse)
 
   @extractor.take_back(count)

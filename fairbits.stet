@@ -7,6 +7,8 @@
 
 pub module
 
+part proofs/checkpoints
+
 import ./blocks
 import ./drawer
 import ./health { Monitor }
@@ -72,10 +74,10 @@ type Checkpoint {
   monitor: Monitor,
   held: List<Bool>,
   yield: Yield,
-  final: Size,
   ledger: ProofOnly<Ledger>,
   since: Tape = Tape(),
 }
+  claim @yield.fed == @yield.used + @yield.waiting + @yield.discarded
 
 // Turns a stream of symbols into bits, a block at a time.
 //
@@ -116,6 +118,7 @@ pub type Extractor {
 pub fn Extractor.new(dependence: Dependence, options: Options = Options {}) -> Extractor {
   claim result.halted is none and result.yield == Yield {}
   claim every symbol: Int { result.holds_only(symbol) }
+  claim result.reach() == 0
   claim result.follows_ledger() and result.ledger == Ledger { dependence, options }
 
   Extractor {
@@ -160,6 +163,15 @@ pub fn Extractor.push(edit self, symbols: [Int], edit bits: List<Bool>) fails Ha
     ledger.sticking_trips(old @ledger, symbols, symbols[0])
   }
 
+  // It can be taken back unless it uses symbols or trips a check.
+  claim if (old self).follows_ledger() {
+    if @is_quiet_since(old self) {
+      @reach() == (old self).reach() + symbols.size and @ledger_before(symbols.size) == old @ledger
+    } else {
+      @reach() < symbols.size
+    }
+  }
+
   // A push does nothing but feed its symbols one at a time. proved.stet builds on this.
   spec start = Stream { extractor: old self, bits: old bits }
   claim identical(after_all(start, symbols), some(Stream { extractor: self, bits }))
@@ -170,6 +182,20 @@ pub fn Extractor.push(edit self, symbols: [Int], edit bits: List<Bool>) fails Ha
       @ledger == (old @ledger).after_push(symbols[..at])
         and @follows_ledger()
         and gave(old @ledger, @ledger, old bits, bits)
+    }
+
+    invariant @yield.fed == old @yield.fed + at
+    invariant @yield.used >= old @yield.used and (old @halted is none or @halted == old @halted)
+    invariant if (old self).follows_ledger() {
+      if @is_quiet_since(old self) {
+        @final == old @final and (@halted is not none or @extends(old self, symbols[..at]))
+      } else {
+        @final > old @yield.fed
+      }
+    }
+
+    invariant if (old self).follows_ledger() and old @halted is not none {
+      @ledger == Ledger { ..old @ledger, open: (old @ledger).open + symbols[..at] }
     }
 
     invariant if is_stuck {
@@ -194,6 +220,7 @@ pub fn Extractor.finish(edit self, edit bits: List<Bool>) fails Halted {
   claim if fails Halted(reported) { reported == @halted }
   claim if fails { bits == old bits } else { @yield.waiting == 0 }
   claim @yield.fed == old @yield.fed
+  claim if old @halted is none { @reach() == 0 }
   claim if succeeds { @yield.discarded == old @yield.discarded }
   claim was_appended(old bits, bits, @yield.bits - old @yield.bits)
   claim every constant: Int {
@@ -237,7 +264,7 @@ pub fn Extractor.warnings(self) -> List<Warning> {
 // Lifts a halt, discards the symbols that were waiting and starts the health checks afresh. The
 // yield figures carry on.
 pub fn Extractor.reset(edit self) {
-  claim @halted is none and @warnings().is_empty()
+  claim @halted is none and @warnings().is_empty() and @reach() == 0
   claim @yield
     == Yield { ..old @yield, waiting: 0, discarded: old @yield.discarded + old @yield.waiting }
   claim every symbol: Int { @holds_only(symbol) }
@@ -255,13 +282,38 @@ pub fn Extractor.reset(edit self) {
 // nothing. It can't undo a finish, a reset, a halt or the use of any symbols. Only use it to
 // correct the record of what the source showed, since dropping real symbols biases the bits.
 pub fn Extractor.take_back(edit self, count: Size) fails TooFarBack {
+  claim fails == (count > (old self).reach())
+  claim if fails TooFarBack(refusal) {
+    refusal.count == count and refusal.most == (old self).reach()
+  }
+
+  claim if fails or count == 0 { identical(self, old self) }
+  claim if succeeds and (old self).follows_ledger() {
+    @ledger == (old self).ledger_before(count)
+      and @yield.fed == old @yield.fed - count
+      and @reach() == (old self).reach() - count
+      and every more in 0..=@reach() {
+        @ledger_before(more) == (old self).ledger_before(count + more)
+      }
+  }
+
+  // No bit that was given out is ever waiting again.
+  claim if (old self).follows_ledger() {
+    (old self).is_quiet_since(self) and @ledger.bits() == (old @ledger).bits()
+  }
+
   most = @yield.fed - @final
   if count > most { fail TooFarBack { count, most } }
   if count == 0 { return }
 
   if @halted is none {
+    proof if @follows_ledger() {
+      ledger.quiet_symbols_can_go(@rewound().ledger, @since(), count)
+    }
+
     @replay(count)
   } else {
+    @ledger = proof_only(@ledger.without_open(count))
     @yield.fed -= count
     @yield.discarded -= count
   }
@@ -269,19 +321,43 @@ pub fn Extractor.take_back(edit self, count: Size) fails TooFarBack {
 
 // Goes back to the checkpoint, and feeds in all but the last `count` of the symbols since.
 fn Extractor.replay(edit self, count: Size) {
+  spec is_sound = (old self).follows_ledger() and count <= (old self).reach()
+  spec start = (old self).rewound()
+  spec all = (old self).since()
+  proved require @halted is none
+  claim if is_sound { @has_replayed(start, all[..all.size - count]) }
+
   var checkpoint = @checkpoint.take() else panic("symbols that aren't final have a checkpoint")
   checkpoint.since.extend(@block)
+  since = take checkpoint.since
   @block.clear()
   @monitor = take checkpoint.monitor
   @held = take checkpoint.held
   @yield = checkpoint.yield
-  @final = checkpoint.final
+  @final = @yield.fed
   @ledger = checkpoint.ledger
 
   // Any bits that come of this were given out the first time.
-  var repeated = List<Bool>(), left = checkpoint.since.size - count
-  for run in checkpoint.since.runs {
-    for _ in 0..min(run.count, left) { @feed(run.symbol, edit repeated) }
+  var repeated = List<Bool>(), left = since.size - count
+  for at, run in since.runs {
+    spec done = all.size - count - left
+
+    invariant if is_sound {
+      done == min(tape.symbols_of(since.runs[..at]).size, all.size - count)
+        and @has_replayed(start, all[..done])
+    }
+
+    proof tape.run_is_in_place(since.runs, at)
+    for again in 0..min(run.count, left) {
+      invariant if is_sound { @has_replayed(start, all[..done + again]) }
+
+      prove if is_sound {
+        all[..done + again + 1] == all[..done + again] + [run.symbol]
+      }
+
+      @feed(run.symbol, edit repeated)
+    }
+
     left -= min(run.count, left)
   }
 }
@@ -297,20 +373,19 @@ fn Extractor.feed(edit self, symbol: Int, edit bits: List<Bool>) {
     after_one(Stream { extractor: old self, bits: old bits }, symbol),
     some(Stream { extractor: self, bits }),
   )
-  claim if (old self).follows_ledger() {
+  claim if (old self).is_in_step() {
     @ledger == (old @ledger).after_symbol(symbol)
-      and @follows_ledger()
+      and @is_in_step()
       and gave(old @ledger, @ledger, old bits, bits)
   }
 
+  claim if (old self).is_recording() { @has_recorded(old self, symbol) }
+  claim if (old self).follows_ledger() { @follows_ledger() } by {
+    recording_keeps_up(old self, self, symbol)
+  }
+
   if @checkpoint is none and @halted is none {
-    @checkpoint = Checkpoint {
-      monitor: @monitor,
-      held: @held,
-      yield: @yield,
-      final: @final,
-      ledger: @ledger,
-    }
+    @checkpoint = Checkpoint { monitor: @monitor, held: @held, yield: @yield, ledger: @ledger }
   }
 
   @ledger = proof_only(Ledger { ..@ledger, open: @ledger.open + [symbol] })
@@ -329,7 +404,7 @@ fn Extractor.feed(edit self, symbol: Int, edit bits: List<Bool>) {
 fn Extractor.end_block(edit self, edit bits: List<Bool>) {
   claim @ledger == (old @ledger).after_block()
   claim if (old self).has_ledger_so_far() and old @halted is none {
-    @follows_ledger()
+    @is_in_step()
       and gave(old @ledger, @ledger, old bits, bits)
       and (@halted is not none or @monitor.has_judged_if_full())
   }
@@ -438,8 +513,20 @@ fn byte_of(bits: [Bool]) -> u8 {
 
 // The claims above are written in terms of these definitions, which are never compiled.
 
-// Whether the extractor's state and figures are those that its ledger gives.
-pub spec fn Extractor.follows_ledger(self) -> Bool {
+// Whether the extractor's state and figures are those that its ledger gives, and would be again if
+// symbols were taken back.
+pub spec fn Extractor.follows_ledger(self) -> Bool { @is_in_step() and @can_replay() }
+
+// How many symbols can be taken back.
+pub spec fn Extractor.reach(self) -> Int { @yield.fed - @final }
+
+// Whether it has used no symbols and tripped no check since it was `earlier`.
+pub spec fn Extractor.is_quiet_since(self, earlier: Extractor) -> Bool {
+  @yield.used == earlier.yield.used and @halted == earlier.halted
+}
+
+// Whether its state and figures are those that its ledger gives.
+spec fn Extractor.is_in_step(self) -> Bool {
   @has_ledger_so_far() and @block.size < @options.block_size
 }
 

@@ -24,7 +24,7 @@ pub fn push_both_ways(start: Stream, chunks: [List<Int>]) -> (Stream, Stream) {
   (chunked, whole)
 }
 
-// Makes any calls on a new extractor, and returns all the bits that it gives out.
+// Makes any pushes, finishes and resets on a new extractor, and returns the bits that it gives out.
 pub fn session(
   dependence: Dependence,
   options: Options,

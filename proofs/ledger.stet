@@ -55,6 +55,26 @@ pub spec fn Ledger.after_reset(self) -> Ledger {
   Ledger { ..@closed().settled(false), forgotten: @ended.size + 1, is_halted: false }
 }
 
+// Forgets the last `count` of the symbols that have come since a block ended.
+pub spec fn Ledger.without_open(self, count: Int) -> Ledger {
+  if 0 <= count <= @open.size { Ledger { ..self, open: @open[..@open.size - count] } } else { self }
+}
+
+// How many of the last symbols of a push would use none, give no bits and trip no check.
+pub spec fn Ledger.quiet_run(self, symbols: [Int]) -> Int {
+  claim 0 <= result <= symbols.size
+
+  if symbols.size == 0 { return 0 }
+  rest = symbols[..symbols.size - 1]
+  if @after_push(symbols).is_quiet_since(@after_push(rest)) { @quiet_run(rest) + 1 } else { 0 }
+}
+
+pub spec fn Ledger.is_quiet_since(self, earlier: Ledger) -> Bool {
+  joined(@used()).size == joined(earlier.used()).size
+    and @bits() == earlier.bits()
+    and @is_halted == earlier.is_halted
+}
+
 // A block that trips a check is discarded with those that were waiting. Otherwise it waits in its
 // turn, and if it shows two different symbols, those before it are used.
 pub spec fn Ledger.after_block(self) -> Ledger {
@@ -121,6 +141,19 @@ pub proof fn pushing_forgets_nothing(ledger: Ledger, symbols: [Int]) {
     pushing_forgets_nothing(ledger, rest)
     before = ledger.after_push(rest)
     ending_moves_blocks(Ledger { ..before, open: before.open + [symbols[symbols.size - 1]] })
+  }
+}
+
+// Leaving off some of a push's quiet run takes away no bits, and lifts no halt.
+pub proof fn quiet_symbols_can_go(ledger: Ledger, symbols: [Int], count: Int) {
+  require 0 <= count <= ledger.quiet_run(symbols)
+
+  spec kept = symbols[..symbols.size - count]
+  claim ledger.after_push(symbols).is_quiet_since(ledger.after_push(kept))
+  claim ledger.quiet_run(kept) == ledger.quiet_run(symbols) - count
+
+  if count > 0 {
+    quiet_symbols_can_go(ledger, symbols[..symbols.size - 1], count - 1)
   }
 }
 

@@ -1,4 +1,4 @@
-// All that a caller can do with an Extractor, and the ledger that comes of it.
+// Any series of pushes, finishes and resets of an Extractor, and the ledger that comes of it.
 
 part sessions_twins
 

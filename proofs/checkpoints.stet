@@ -1,0 +1,85 @@
+// Why taking back is exact. An extractor's ledger is always its checkpoint's with the symbols since
+// pushed onto it, so feeding in fewer of them gives the ledger that it had before.
+
+part of fairbits
+
+// The ledger that it had before its last `count` symbols, if they're within reach.
+internal spec fn Extractor.ledger_before(self, count: Int) -> Ledger {
+  if @halted is not none { return @ledger.without_open(count) }
+  if count < 0 or count > @since().size { return @ledger }
+  @rewound().ledger.after_push(@since()[..@since().size - count])
+}
+
+spec fn Extractor.can_replay(self) -> Bool {
+  @is_recording()
+    and if @halted is none {
+      @rewound().is_in_step()
+        and @ledger == @rewound().ledger.after_push(@since())
+        and @reach() == @rewound().ledger.quiet_run(@since())
+    }
+}
+
+// Whether it has recorded every symbol that a replay would need.
+spec fn Extractor.is_recording(self) -> Bool {
+  if @halted is some(halted) { return @checkpoint is none and @final == halted.after }
+  start = @rewound()
+  @yield.fed == start.yield.fed + @since().size
+    and start.yield.fed <= @final <= @yield.fed
+    and (@checkpoint is not none or @block.size == 0)
+    and (@held.size == 0 or @yield.waiting > @block.size)
+    and (start.held.size == 0 or start.yield.waiting > 0)
+}
+
+// What it was at its checkpoint, and the symbols that it has been fed since.
+spec fn Extractor.rewound(self) -> Extractor {
+  saved = @checkpoint else return self
+  Extractor {
+    dependence: @dependence,
+    options: @options,
+    monitor: saved.monitor,
+    held: saved.held,
+    final: saved.yield.fed,
+    yield: saved.yield,
+    ledger: saved.ledger,
+  }
+}
+
+spec fn Extractor.since(self) -> [Int] {
+  if @checkpoint is some(saved) { saved.since.symbols() + @block } else { [] }
+}
+
+// Whether it has the checkpoint that it had `earlier`, and has recorded these symbols too.
+spec fn Extractor.extends(self, earlier: Extractor, symbols: [Int]) -> Bool {
+  identical(@rewound(), earlier.rewound()) and @since() == earlier.since() + symbols
+}
+
+// Whether its checkpoint and its reach are as one more symbol should leave them.
+spec fn Extractor.has_recorded(self, earlier: Extractor, symbol: Int) -> Bool {
+  @is_recording()
+    and @yield.fed == earlier.yield.fed + 1
+    and @final == (if @is_quiet_since(earlier) { earlier.final } else { @yield.fed })
+    and (@yield.bits == earlier.yield.bits or not @is_quiet_since(earlier))
+    and (@checkpoint is none or @extends(earlier, [symbol]))
+}
+
+// Whether it's as `start` would be after these symbols.
+spec fn Extractor.has_replayed(self, start: Extractor, symbols: [Int]) -> Bool {
+  @follows_ledger()
+    and @ledger == start.ledger.after_push(symbols)
+    and @yield.fed == start.yield.fed + symbols.size
+    and @reach() == start.ledger.quiet_run(symbols)
+    and (@halted is not none or @has_checkpoint_in(start.ledger, symbols))
+}
+
+// Whether its checkpoint was made at some point in a push of these symbols onto `start`.
+spec fn Extractor.has_checkpoint_in(self, start: Ledger, symbols: [Int]) -> Bool {
+  at = symbols.size - @since().size
+  at >= 0 and @since() == symbols[at..] and @rewound().ledger == start.after_push(symbols[..at])
+}
+
+proof fn recording_keeps_up(before: Extractor, after: Extractor, symbol: Int) {
+  require before.follows_ledger() and after.is_in_step() and after.has_recorded(before, symbol)
+  require after.ledger == before.ledger.after_symbol(symbol)
+  require before.ledger.bits().is_prefix_of(after.ledger.bits())
+  claim after.can_replay()
+}
