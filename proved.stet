@@ -1,7 +1,7 @@
 // Laws about several calls. This file is only here for its proofs, and users can't import it.
 
 import ./blocks { is_as_likely }
-import ./fairbits { Dependence, Extractor, Options, Stream, after_all }
+import ./fairbits { Dependence, Extractor, Options, Stream, TooFarBack, after_all }
 import ./proofs/ledger { Ledger }
 import ./proofs/sessions { Call, replayed, steered }
 
@@ -22,6 +22,47 @@ pub fn push_both_ways(start: Stream, chunks: [List<Int>]) -> (Stream, Stream) {
   var whole = copy start
   whole.extractor.push(symbols, edit whole.bits) catch _ {}
   (chunked, whole)
+}
+
+// Pushing wrong symbols and taking them back leaves the same bits, figures, halt and reach. It also
+// leaves the same ledger, which decides all the bits, figures and halts that come later.
+pub fn push_and_take_back(start: Stream, wrong: [Int]) -> Stream fails TooFarBack {
+  claim if succeeds and start.extractor.follows_ledger() {
+    result.bits == start.bits and are_alike(result.extractor, start.extractor)
+  }
+
+  var stream = copy start
+  stream.extractor.push(wrong, edit stream.bits) catch _ {}
+  stream.extractor.take_back(wrong.size)
+  stream
+}
+
+// Taking back in two goes is the same as in one. Each is none if it fails.
+pub fn take_back_both_ways(
+  start: Extractor,
+  first: Size,
+  second: Size,
+) -> (Extractor?, Extractor?) {
+  claim if start.follows_ledger() {
+    if result is (some(a), some(b)) { are_alike(a, b) } else { result is (none, none) }
+  }
+
+  twice = if taken_back(start, first) is some(halfway) { taken_back(halfway, second) } else { none }
+  (twice, taken_back(start, first + second))
+}
+
+fn taken_back(take extractor: Extractor, count: Size) -> Extractor? {
+  extractor.take_back(count) catch _ { return none }
+  extractor
+}
+
+pub spec fn are_alike(a: Extractor, b: Extractor) -> Bool {
+  a.follows_ledger()
+    and b.follows_ledger()
+    and a.ledger == b.ledger
+    and a.yield == b.yield
+    and a.halted == b.halted
+    and a.reach() == b.reach()
 }
 
 // Makes any pushes, finishes and resets on a new extractor, and returns the bits that it gives out.

@@ -20,3 +20,13 @@ test "a stream stays fair if it's reset whenever it has halted" {
     input => session(dependence, options, calls, input),
   )
 }
+
+test "the laws about taking back have cases that succeed and cases that fail" {
+  var start = Stream { extractor: Extractor(:independent, Options { block_size: 4 }), bits: [] }
+  start.extractor.push(digits("011"), edit start.bits)
+  expect push_and_take_back(start, digits("0101")).extractor.yield == start.extractor.yield
+  expect push_and_take_back(start, digits("01010")) fails TooFarBack { count: 5, most: 0 }
+  expect take_back_both_ways(start.extractor, 1, 2) is (some(twice), some(once))
+    and twice.yield == once.yield
+  expect take_back_both_ways(start.extractor, 2, 2) is (none, none)
+}
