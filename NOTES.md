@@ -11,6 +11,9 @@
     back, and so change my answers, against rule 9.
   - The used symbols had no bits. Otherwise a Markov source that has fallen into a cycle would fill
     the memory of a program that never takes anything back.
+- Is it enough that rule 1 covers corrections, and not rerolls? If I take back real rolls across a
+  block's end, whether that's refused depends on the rolls, which can bias the bits. The package
+  can't tell a reroll from a correction, so for now README.md warns against it.
 
 ## Rules that must always hold
 1. If my source is what I declared, all outputs of the same length are exactly equally likely,

@@ -35,6 +35,7 @@ fn main() {
 | `extract(symbols, dependence, options)` | Returns the `bits`, `yield` and `warnings` of a whole input. |
 | `extractor.push(symbols, edit bits)` | Appends the bits that are ready. They run a block behind, in case the source has died. |
 | `extractor.finish(edit bits)` | Ends the input, and appends the rest of its bits. |
+| `extractor.take_back(count)` | Forgets the last symbols fed. See "Correcting a slip" below. |
 | `extractor.yield` | Counts the symbols `fed`, `used`, `waiting` and `discarded`, and the `bits`. It has `bits_per_symbol()`. |
 | `extractor.warnings()` | The latest warning of each kind, in the order of the table of signs below. |
 | `extractor.halted`, `extractor.reset()` | Say why output has halted, and lift the halt. |
@@ -89,7 +90,7 @@ fn main() {
 | `drawer.shuffle(items)` | A pick of the whole list. |
 | `drawer.bits(count)` | The oldest unspent bits, in the extractor's order. |
 | `drawer.spent()`, `drawer.unspent()` | Counts of bits, which add up to `drawer.yield().bits`. |
-| `push(symbols)`, `finish()`, `reset()`, `warnings()`, `halted()`, `yield()` | As for an extractor. |
+| `push(symbols)`, `finish()`, `reset()`, `take_back(count)`, `warnings()`, `halted()`, `yield()` | As for an extractor. |
 
 On average a request spends under two bits more than the base-2 logarithm of its number of outcomes,
 so ask for several numbers at once if you can. Given the bits, a shuffle of 10,000 items takes about
@@ -138,6 +139,47 @@ an independent source with the defaults.
 If you gave up on a request that ran short, also publish `drawer.spent()` at that point, since the
 next request starts there. It's easier to trust a raffle that repeats each request until it
 succeeds.
+
+## Correcting a slip
+`take_back(count)` leaves an extractor or a drawer as though its last `count` symbols had never been
+fed, in its figures and its warnings too. This is demo/slip.stet:
+
+```stet
+import dice/fairbits { Drawer, TooFarBack }
+
+fn main() {
+  var drawer = Drawer(:independent)
+  drawer.push([6, 2, 6, 6, 1, 4, 6, 3, 66])  // That 66 should have been 6, 6.
+  drawer.push([5, 2])
+
+  drawer.take_back(3)
+  drawer.push([6, 6, 5, 2])
+
+  // This prints "can't take back 13: the most is 12", and changes nothing.
+  drawer.take_back(13) catch TooFarBack(refusal) { Console.print("{refusal}") }
+
+  // B and G win, just as if there had been no slip.
+  drawer.finish()
+  Console.print(drawer.pick(2, ["A", "B", "C", "D", "E", "F", "G", "H"]).join(" and "))
+}
+```
+
+It takes back all that you ask for, or changes nothing and fails with `TooFarBack`, which has your
+`count` and the `most` that it could take. It reaches back as far as the latest of these:
+
+- **A finish or a reset.**
+- **The end of a block that let earlier symbols be used,** since bits that are out can't be recalled.
+  With the defaults, that first happens at the 512th roll after a finish or a reset, and then at
+  every 256th. Once such a roll is in, it and all before it are final. For longer runs by hand, raise
+  `block_size`.
+- **The symbol that tripped a check,** which is final too, since only a reset lifts a halt. Those
+  that were fed after it can be taken back.
+
+Only use it to make the record match what was rolled. Taking back real rolls and rolling again can
+bias the bits, even if you don't look at them, since whether it's refused depends on the rolls.
+
+It works by feeding in again the symbols that stay, from a recent checkpoint. So with the defaults a
+call costs about as much as pushing a block or two, and more if more symbols are waiting.
 
 ## Options
 `method` is `:rank`, the default, which ranks each block among all its rearrangements (Elias), or
@@ -193,7 +235,8 @@ These hold for both methods and both declarations, with any symbols, block size 
 
 - **All outputs of the same length are exactly equally likely,** even when checks trip. That covers
   `extract`, and any series of pushes, finishes and resets that's chosen beforehand, including
-  resets that are only made if the output has halted.
+  resets that are only made if the output has halted. Symbols that are taken back count as never fed,
+  so it's the rest that have to be as you declared.
 - The bits given out are those of the blocks that were used, in order, each read by Elias's or
   Peres's definition. Discarded and waiting symbols give none.
 - A check trips exactly when whole blocks reach `halt_run` or exceed `halt_percent`, and the order
@@ -216,6 +259,13 @@ These hold for both methods and both declarations, with any symbols, block size 
   warnings and halt as one push.
 - Each symbol fed is counted as used, waiting or discarded, and those counts and the count of bits
   are exact.
+- **Pushing symbols and taking them back leaves the same bits, figures and halt,** then and after any
+  later pushes, finishes and resets. Taking back in two goes leaves the same as in one, and is
+  refused in the same cases.
+- A push can be taken back exactly when it has used no symbols and tripped no check. Nothing from
+  before a reset can be, or from before a finish unless output had already halted.
+- Taking back never lifts a halt, or changes the counts of used symbols and bits. It changes nothing
+  at all if it fails or takes back none, and its failure has the true figures.
 - `take_bytes` loses and repeats no bit, and puts each byte's first bit highest.
 
 For a drawer:
@@ -224,7 +274,8 @@ For a drawer:
   unspent ones add up to the yield's. A request never changes the input.
 - **Every answer follows the rule above,** for the bits that its request spent in that try and in
   those that it carried on from. A request that runs short keeps all that it has read, and so do a
-  push, a finish and a reset. A run of bits has at most one place where a request can end.
+  push, a finish, a reset and taking back. A run of bits has at most one place where a request can
+  end.
 - **Given fair bits, that rule makes all of a request's answers exactly equally likely,** whatever
   number of bits it spends. That's three laws: each outcome comes from as many runs of bits as any
   other, each series of choices from one outcome, and each unpicked position from one choice.
@@ -246,11 +297,15 @@ For a drawer:
 
 The fairness law is `outputs_are_equally_likely`, in proved.stet. It's about the ledger in
 proofs/ledger.stet, which the Extractor is proved to follow, and proofs/twins.stet gives the idea.
-The drawer's three laws are in proofs/uniform.stet and proofs/requests.stet.
+The drawer's three laws are in proofs/uniform.stet and proofs/requests.stet, and the two about taking
+back are in proved.stet.
 
 ## What's only tested
 - The rest of when a warning is given and what it says, and that none is given without cause. That's
   compared with a plain account of the checks, over generated calls and limits.
+- That taking back leaves the same warnings too. That's compared with an extractor that was never fed
+  those symbols, over generated calls.
+- That what's kept for taking back stays small, even if the source sticks or cycles.
 - That changing `warn_run` or `warn_percent` changes nothing but the warnings.
 - That chunks don't change the bits if you push the rest of a chunk again after each halt.
 - That the defaults are those given above.
