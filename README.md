@@ -305,7 +305,7 @@ back are in proved.stet.
   compared with a plain account of the checks, over generated calls and limits.
 - That taking back leaves the same warnings too. That's compared with an extractor that was never fed
   those symbols, over generated calls.
-- That what's kept for taking back stays small, even if the source sticks or cycles.
+- That what's kept for taking back stays small, even if the source sticks or has a short cycle.
 - That changing `warn_run` or `warn_percent` changes nothing but the warnings.
 - That chunks don't change the bits if you push the rest of a chunk again after each halt.
 - That the defaults are those given above.

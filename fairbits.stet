@@ -185,6 +185,7 @@ pub fn Extractor.push(edit self, symbols: [Int], edit bits: List<Bool>) fails Ha
     }
 
     invariant @yield.fed == old @yield.fed + at
+    invariant if @halted is none { @yield.discarded == old @yield.discarded }
     invariant @yield.used >= old @yield.used and (old @halted is none or @halted == old @halted)
     invariant if (old self).follows_ledger() {
       if @is_quiet_since(old self) {
@@ -380,9 +381,7 @@ fn Extractor.feed(edit self, symbol: Int, edit bits: List<Bool>) {
   }
 
   claim if (old self).is_recording() { @has_recorded(old self, symbol) }
-  claim if (old self).follows_ledger() { @follows_ledger() } by {
-    recording_keeps_up(old self, self, symbol)
-  }
+  claim if (old self).follows_ledger() { @follows_ledger() }
 
   if @checkpoint is none and @halted is none {
     @checkpoint = Checkpoint { monitor: @monitor, held: @held, yield: @yield, ledger: @ledger }

@@ -25,11 +25,7 @@ fn Tape.push(edit self, symbol: Int) {
 pub fn Tape.extend(edit self, symbols: [Int]) {
   claim @symbols() == (old self).symbols() + symbols
 
-  for at, symbol in symbols {
-    invariant @symbols() == (old self).symbols() + symbols[..at]
-
-    @push(symbol)
-  }
+  for symbol in symbols { @push(symbol) }
 }
 
 // The claims above are written in terms of these definitions, which are never compiled.
@@ -46,7 +42,4 @@ pub proof fn run_is_in_place(runs: [Run], at: Int) {
   spec start = symbols_of(runs[..at]).size
   claim symbols_of(runs[..at + 1]).size == start + runs[at].count <= symbols_of(runs).size
   claim every place in start..start + runs[at].count { symbols_of(runs)[place] == runs[at].symbol }
-
-  prove symbols_of(runs)
-    == symbols_of(runs[..at]) + symbols_of([runs[at]]) + symbols_of(runs[at + 1..])
 }

@@ -76,10 +76,3 @@ spec fn Extractor.has_checkpoint_in(self, start: Ledger, symbols: [Int]) -> Bool
   at = symbols.size - @since().size
   at >= 0 and @since() == symbols[at..] and @rewound().ledger == start.after_push(symbols[..at])
 }
-
-proof fn recording_keeps_up(before: Extractor, after: Extractor, symbol: Int) {
-  require before.follows_ledger() and after.is_in_step() and after.has_recorded(before, symbol)
-  require after.ledger == before.ledger.after_symbol(symbol)
-  require before.ledger.bits().is_prefix_of(after.ledger.bits())
-  claim after.can_replay()
-}
