@@ -233,10 +233,10 @@ you give `extract`. Such bits can be far from even, so read the warnings.
 ## What's proved
 These hold for both methods and both declarations, with any symbols, block size and limits.
 
-- **All outputs of the same length are exactly equally likely,** even when checks trip. That covers
-  `extract`, and any series of pushes, finishes and resets that's chosen beforehand, including
-  resets that are only made if the output has halted. Symbols that are taken back count as never fed,
-  so it's the rest that have to be as you declared.
+- **If your source is as you declared, all outputs of the same length are exactly equally likely,**
+  even when checks trip. That covers `extract`, and any series of pushes, finishes and resets that's
+  chosen beforehand, including resets that are only made if the output has halted. It still holds
+  once you've corrected a slip, but not if you take back real rolls and roll again.
 - The bits given out are those of the blocks that were used, in order, each read by Elias's or
   Peres's definition. Discarded and waiting symbols give none.
 - A check trips exactly when whole blocks reach `halt_run` or exceed `halt_percent`, and the order
@@ -259,23 +259,23 @@ These hold for both methods and both declarations, with any symbols, block size 
   warnings and halt as one push.
 - Each symbol fed is counted as used, waiting or discarded, and those counts and the count of bits
   are exact.
-- **Pushing symbols and taking them back leaves the same bits, figures and halt,** then and after any
-  later pushes, finishes and resets. Taking back in two goes leaves the same as in one, and is
-  refused in the same cases.
-- A push can be taken back exactly when it has used no symbols and tripped no check. Nothing from
-  before a reset can be, or from before a finish unless output had already halted.
+- **Once symbols are taken back, the bits, yield figures and halts are as if you'd never fed them,**
+  then and after any later pushes, finishes and resets. That the warnings are too is only tested.
+- You can take back just as many symbols in two goes as in one.
+- All of your last push can be taken back, unless it tripped a check or let any symbols be used.
+- Taking back never reaches past a reset or a finish. A finish that's refused because output had
+  already halted doesn't count.
 - Taking back never lifts a halt, or changes the counts of used symbols and bits. It changes nothing
-  at all if it fails or takes back none, and its failure has the true figures.
+  at all if it fails or takes back none. An extractor's `TooFarBack` has the true figures.
 - `take_bytes` loses and repeats no bit, and puts each byte's first bit highest.
 
 For a drawer:
 
 - Its bits are those that an extractor would give. It spends them in order, and the spent and
-  unspent ones add up to the yield's. A request never changes the input.
+  unspent ones add up to the yield's. A request never finishes or otherwise changes the input.
 - **Every answer follows the rule above,** for the bits that its request spent in that try and in
-  those that it carried on from. A request that runs short keeps all that it has read, and so do a
-  push, a finish, a reset and taking back. A run of bits has at most one place where a request can
-  end.
+  those that it carried on from.
+- A request that runs short keeps its progress across a push, a finish, a reset or taking back.
 - **Given fair bits, that rule makes all of a request's answers exactly equally likely,** whatever
   number of bits it spends. That's three laws: each outcome comes from as many runs of bits as any
   other, each series of choices from one outcome, and each unpicked position from one choice.
@@ -283,7 +283,8 @@ For a drawer:
 - A request fails with `Impossible` exactly when it's impossible, and otherwise with `Halted`
   exactly when output has halted. Neither changes anything, and only a reset lifts a halt.
 - For bits, and for up to 100 numbers or items, fewer new bits than a shortage asks for can't be
-  enough.
+  enough. So such a request never runs short when it has the bits that the rule needs. For larger
+  ones, both are only tested.
 
 ### Where the proofs stop
 - The prover doesn't deal in probabilities. It shows that each input that gives one output has a
@@ -305,7 +306,9 @@ back are in proved.stet.
   compared with a plain account of the checks, over generated calls and limits.
 - That taking back leaves the same warnings too. That's compared with an extractor that was never fed
   those symbols, over generated calls.
-- That what's kept for taking back stays small, even if the source sticks or has a short cycle.
+- That what's kept for taking back stays small for a fair die, a stuck one and the cycle 1, 2, 3. It
+  grows without limit if the source only changes between blocks and never halts, as 1, 1, 2, 2 does
+  in blocks of 2. That's a bug, which REVIEWS.md describes.
 - That changing `warn_run` or `warn_percent` changes nothing but the warnings.
 - That chunks don't change the bits if you push the rest of a chunk again after each halt.
 - That the defaults are those given above.
@@ -315,10 +318,10 @@ back are in proved.stet.
   requests gave or reported, and don't depend on how early you asked. Fairness is counted exactly
   over every input of 15 coin flips, with rolling on and with giving up.
 - How many bits requests spend on average, and how long they take.
-- A shortage's exact figure, that a larger request's is never too high, and that a first try with
-  too few bits spends none.
-- That a drawer passes on its extractor's warnings, figures and halts. That and its answers are
-  compared with a plain account of the rule, over generated calls.
+- A shortage's exact figure, and that a first try with too few bits spends none.
+- That a request for more than 100 numbers or items never asks for more bits than it needs.
+- That a drawer passes on its extractor's warnings, figures, halts and `TooFarBack`. That and its
+  answers are compared with a plain account of the rule, over generated calls.
 
 As a check on the claims themselves, the tests also count fairness exactly over every input of
 several lengths, up to 14 coin flips or 8 rolls of a small die, and give long outputs a chi-square
