@@ -42,3 +42,51 @@ unless it says otherwise. The second to fourth are the open questions in NOTES.m
 4. **Rerolling biases the bits, even without looking.** With blocks of 2 and a coin that shows 1
    three times in four, push four flips, try to take back one, push one more and finish. Counted over
    every input, the output is "0" 28.7% of the time and "1" 22.9%.
+
+## 2027-01-07, of 49da669 (a second look, where the first didn't go)
+I found one bug, in checking a raffle. I saw no panic, and no unfair answer from a source that was
+as declared. The code hasn't changed since the review above, so its bug and gaps still stand.
+
+### What I tried
+- README.md's steps for checking a raffle, after giving up on a request that ran short.
+- A drawer's fairness over whole sessions, counted exactly over every input of 17 flips and of 11
+  rolls of a three-sided die, under both methods and declarations. The caller sized each batch by
+  the shortage, reset after halts, and either repeated or changed its request. In 4.9 million
+  sessions, each answer was exactly even, whatever came before it.
+- Callers built natively, for JavaScript and for WebAssembly, with the extremes of an Int as symbols
+  and ranges. All three agreed. Records, lists and borrowed text shuffle just as Ints do.
+- Readings of up to 60 bits, very biased coins, the longest window, and asking again after each roll
+  for a shuffle of 100,000. Just one case was slow: a million 24-bit readings, with a finish after
+  every 100, took 20 s with a `window` of a million, against 0.06 s with the default.
+- A die that fails and is mended, long cycles, and the same rolls fed twice.
+
+### Bugs
+1. **An honest raffle can fail README.md's check, if an earlier one was given up.**
+   - Input: make `Drawer(:independent)`, push 6, 2, 5, 2, 4, 5 and finish. A pick of 2 from A to H
+     runs short, with `spent()` at 6. Give up on it. Push 6, 2, 6, 6, 1, 4, 6, 3, 6, 6, 5, 2, finish,
+     and pick 2 from eight other entrants, S to Z.
+   - Right answer: S and Z, with 12 bits spent. README.md says to publish `spent()` on giving up,
+     "since the next request starts there". The six bits from there are 000110, which is a hit, and
+     gives the choices 0 and 6.
+   - What it did: it picked U and V, with 9 bits spent. Of 1,460 raffles that were given up in this
+     way, 1,299 had a result that the check rules out. None did when the second list had nine
+     entrants. NOTES.md counts picks from lists of one length as the same request, but the steps
+     that a checker follows make no such exception, so the organizer would seem to have cheated.
+
+### Gaps for the owner to decide
+These are documented, but could hurt a user. Each is with the defaults, and the first two are for an
+independent source.
+
+1. **A reset keeps a failing die's bits, and clears the warning about them.** Push 40 fair rolls, a
+   2 and fifty-nine 1s into a drawer, and finish, which warns. Push a hundred more 1s and finish,
+   which halts. Mend the die, reset, push 100 fair rolls, finish, and pick 2 from A to H. A and B won
+   all 1,000 such raffles, and none had a warning by then. README.md doesn't advise dropping the
+   unspent bits after a halt.
+2. **A counter that wraps after 17 to 32 values gets no warning, and nor do rolls fed twice.**
+   Counting from 1 to 20 over and over gave 408,806 bits from 100,000 symbols, though README.md names
+   a counter as what `:trending` catches. Pushing and finishing the same 100 rolls twice gave the
+   same 238 bits twice.
+3. **Wide readings that are declared `:markov` are used up for nothing, with no warning.** 100,000
+   fair 16-bit readings gave no bits, and 12-bit ones gave 67. README.md says to use larger blocks,
+   but a caller who answers each shortage by reading more, as demo/deck.stet does, isn't told why
+   the shortage lasts.
