@@ -1,19 +1,7 @@
 # Notes
 
 ## Open questions about the spec
-- Should taking back the symbol that tripped a check lift the halt? The ticket says that the checks
-  forget it, but rule 4 says that only a reset lifts one. For now the rule wins, so while output has
-  halted I can only take back what I fed after the trip.
-- Should I be able to take back a symbol that was used, or that let earlier ones be used by ending a
-  block? For now I can't. Bits that are out can't be recalled, and giving them again would break
-  rule 1. The limit is the same in two cases where it could be looser:
-  - A drawer hasn't spent those bits yet. Otherwise how early I asked would decide what I can take
-    back, and so change my answers, against rule 9.
-  - The used symbols had no bits. Otherwise a Markov source that has fallen into a cycle would fill
-    the memory of a program that never takes anything back.
-- Is it enough that rule 1 covers corrections, and not rerolls? If I take back real rolls across a
-  block's end, whether that's refused depends on the rolls, which can bias the bits. The package
-  can't tell a reroll from a correction, so for now README.md warns against it.
+None.
 
 ## Rules that must always hold
 1. If my source is what I declared, all outputs of the same length are exactly equally likely,
@@ -36,8 +24,10 @@
 10. A drawer's spent and unspent bits add up to the yield's bits.
 11. Once I've taken back the wrong symbols and fed the right ones, I get the same bits, answers,
     figures and warnings as if I'd typed them correctly. So in the rules above, my source and my
-    input are the symbols that I haven't taken back.
+    input are the symbols that I haven't taken back. Fairness covers corrections, and not rerolls.
 12. If taking back fails, nothing changes.
+13. Taking back never lifts a halt. It never reaches a symbol that was used or that let others be
+    used, even if their bits are unspent or they had none.
 
 ## Other rules
 - Exactness wins over halting. A check that halted on the order of a block's symbols would bias the
