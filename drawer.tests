@@ -168,6 +168,45 @@ test "the raffle in README.md" {
   expect drawer.spent() == 10
 }
 
+test "a die that failed doesn't pick the winners once it's mended" {
+  entrants = "ABCDEFGH".char_list()
+  var drawer = finished(twelve + List.filled(88, 1))
+  expect drawer.unspent() == 61
+  drawer.push(List.filled(100, 1))
+  expect drawer.finish() fails Halted { .. }
+
+  drawer.reset()
+  expect drawer.spent() == 61 and drawer.unspent() == 0
+  expect drawer.yield() == Yield { fed: 200, used: 100, discarded: 100, bits: 61 }
+  expect drawer.pick(2, entrants) fails Shortage { needed: 6 }
+
+  drawer.push(twelve)
+  drawer.finish()
+  expect drawer.pick(2, entrants) == ['B', 'G']
+  expect drawer.spent() == 67 and drawer.unspent() == 12
+}
+
+test "a request that ran short starts afresh after a reset, but only if that lifted a halt" {
+  entrants = "ABCDEFGH".char_list()
+  var drawer = finished([6, 2, 5, 2, 4, 5])
+  expect drawer.pick(2, entrants) fails Shortage { needed: 2 }
+  expect drawer.spent() == 6 and drawer.unspent() == 1
+
+  halts = each(true, false)
+  if halts {
+    drawer.push(List.filled(100, 1))
+    expect drawer.finish() fails Halted { .. }
+  }
+
+  drawer.reset()
+  expect (drawer.spent(), drawer.unspent()) == if halts { (7, 0) } else { (6, 1) }
+
+  drawer.push(twelve)
+  drawer.finish()
+  expect drawer.pick(2, entrants) == if halts { ['B', 'G'] } else { ['C', 'D'] }
+  expect (drawer.spent(), drawer.unspent()) == if halts { (13, 12) } else { (9, 16) }
+}
+
 test "a slip is corrected before the raffle" {
   entrants = "ABCDEFGH".char_list()
   var drawer = Drawer(:independent)
