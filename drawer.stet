@@ -39,6 +39,11 @@ pub type Drawer { extractor: Extractor, purse: Purse }
     }
   }
 
+  // Once a halt is over, no request can read a bit from before it.
+  claim every pub method {
+    if (old self).halted() is not none and @halted() is none { @purse.is_empty() }
+  }
+
 pub fn Drawer.new(dependence: Dependence, options: Options = Options {}) -> Drawer {
   claim result.extractor.ledger == Ledger { dependence, options }
 

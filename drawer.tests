@@ -532,6 +532,31 @@ test "a drawer agrees with an extractor and the plain rule" (
   }
 }
 
+test "after a halt and a reset, a drawer answers just as a new one would" (
+  seed: Int,
+  dependence: Dependence,
+  method: fairbits.Method,
+) {
+  var rng = random.new(seed), ask = some_asks[rng.below(some_asks.size)]
+  options = Options { method, block_size: rng.between(2, 12) }
+  var mended = Drawer(dependence, options), fresh = Drawer(dependence, options)
+
+  // Some drawers are left with unspent bits, and some with a request that ran short.
+  mended.push(List.filled_by(rng.below(40), _ => rng.below(6)))
+  for _ in 0..each(0, 1, 40) { _ = mended.reply(ask) }
+  failing = each(List.filled(100, 1), digits(("1".repeat(39) + "2").repeat(6)))
+  expect mended.push(failing) fails Halted { .. }
+  mended.reset()
+
+  for _ in 0..20 {
+    symbols = List.filled_by(rng.below(30), _ => rng.below(6))
+    mended.push(symbols)
+    fresh.push(symbols)
+    expect mended.reply(ask) == fresh.reply(ask)
+    ask = some_asks[rng.below(some_asks.size)]
+  }
+}
+
 fn halt_of(call: fn() fails Halted) -> Halted? {
   call() catch halted { return halted }
   none

@@ -26,8 +26,7 @@ pub type Purse {
   claim @next <= @bits.size
 
 pub fn Purse.new() -> Purse {
-  claim result.spent == 0 and result.unspent().size == 0
-  claim every request: Request { result.seen_by(request).size == 0 }
+  claim result.spent == 0 and result.is_empty()
 
   Purse {}
 }
@@ -99,6 +98,11 @@ fn Purse.progress_of(self, request: Request) -> Draw? {
 }
 
 // The claims above are written in terms of these definitions, which are never compiled.
+
+// Whether there's no bit that any request could read.
+pub spec fn Purse.is_empty(self) -> Bool {
+  @unspent().size == 0 and every request: Request { @seen_by(request).size == 0 }
+}
 
 // The bits that a request would carry on from.
 pub spec fn Purse.seen_by(self, request: Request) -> [Bool] {
