@@ -19,8 +19,9 @@ None.
 8. If my source is what I declared, all outcomes of a request that succeeds are exactly equally
    likely, whatever earlier requests gave or reported. That includes when I answer a shortage by
    rolling on, or by asking for something else.
-9. If I repeat each request until it succeeds, the answers don't depend on my chunks or on how early
-   I asked, as long as my finishes and resets come after the same symbols.
+9. If I repeat each request until it succeeds, the answers don't depend on my chunks, as long as my
+   finishes and resets come after the same symbols. How early I asked changes them only by whether
+   a request was answered before or after a reset that lifted a halt.
 10. A drawer's spent and unspent bits add up to the yield's bits.
 11. Once I've taken back the wrong symbols and fed the right ones, I get the same bits, answers,
     figures and warnings as if I'd typed them correctly. So in the rules above, my source and my
@@ -28,6 +29,7 @@ None.
 12. If taking back fails, nothing changes.
 13. Taking back never lifts a halt. It never reaches a symbol that was used or that let others be
     used, even if their bits are unspent or they had none.
+14. No bit from before a halt has any part in an answer that I get after it.
 
 ## Other rules
 - Exactness wins over halting. A check that halted on the order of a block's symbols would bias the
@@ -51,11 +53,10 @@ None.
 - A request gives its whole answer or fails: first if it's impossible, then if output has halted,
   and then if it runs short. A request that spends no bits changes nothing.
 - A request that ran short carries on when I come back to it, unless another request has spent bits
-  in between. Then its progress is gone.
+  or a reset has lifted a halt in between. Then its progress is gone.
 - A shortage's figure is at least 1, and with fewer new bits the request would surely fail again. A
   first try with fewer bits than it could possibly need spends none.
 - On average a request spends under two bits more than the base-2 logarithm of its outcomes.
-- A drawer's reset keeps the unspent bits, and the progress of a request that ran short.
 - Two requests are the same if they ask for as many numbers from the same range, or for as many
   items from lists of the same length. The items aren't compared, since they may be of any type.
 - A range whose low end is above its high end is impossible even if I ask for no numbers from it.

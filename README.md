@@ -100,8 +100,7 @@ A request gives its whole answer, or fails with the first of these that applies:
 
 1. `Impossible`, which is `:empty_range(low, high)` or `:too_few_items(count, size)`. This changes
    nothing.
-2. `Halted`, even if there are bits to spare. This changes nothing either. A reset keeps the unspent
-   bits, and the progress of a request that ran short.
+2. `Halted`, even if there are bits to spare. This changes nothing either.
 3. `Shortage`, if it needs at least `needed` more bits. Waiting symbols don't count, and a request
    never finishes the input for you.
 
@@ -109,6 +108,10 @@ A first try with fewer bits than it could possibly need spends none. Otherwise a
 short may have spent some, and the same request carries on from there. You can ask for something
 else instead, and once that spends a bit, the first one's progress is gone. Both are fair. Throwing
 away an answer that you don't like isn't.
+
+A reset that lifts a halt throws away the unspent bits, which count as spent, and the progress of a
+request that ran short. So only what you roll after that reset decides the later answers. Any other
+reset keeps both.
 
 ### Checking a raffle
 Before you roll, publish the declaration, the options, the entrants in order and the requests. Then
@@ -275,7 +278,9 @@ For a drawer:
   unspent ones add up to the yield's. A request never finishes or otherwise changes the input.
 - **Every answer follows the rule above,** for the bits that its request spent in that try and in
   those that it carried on from.
-- A request that runs short keeps its progress across a push, a finish, a reset or taking back.
+- **No bit from before a halt has any part in an answer after it.**
+- The unspent bits, and the progress of a request that ran short, are kept across a push, a finish,
+  taking back, or a reset that lifts no halt.
 - **Given fair bits, that rule makes all of a request's answers exactly equally likely,** whatever
   number of bits it spends. That's three laws: each outcome comes from as many runs of bits as any
   other, each series of choices from one outcome, and each unpicked position from one choice.
@@ -315,8 +320,9 @@ back are in proved.stet.
 - How many bits a die gives for each roll, and `bits_per_symbol()`.
 - That blocks of 65,536 symbols are extracted without a panic.
 - That the laws add up over a drawer's whole session, so that answers stay fair whatever earlier
-  requests gave or reported, and don't depend on how early you asked. Fairness is counted exactly
-  over every input of 15 coin flips, with rolling on and with giving up.
+  requests gave or reported, and don't depend on how early you asked, except by which side of a halt
+  they fall on. Fairness is counted exactly over every input of 15 coin flips, with halts, with
+  rolling on and with giving up.
 - How many bits requests spend on average, and how long they take.
 - A shortage's exact figure, and that a first try with too few bits spends none.
 - That a request for more than 100 numbers or items never asks for more bits than it needs.

@@ -50,8 +50,8 @@ pub fn Drawer.new(dependence: Dependence, options: Options = Options {}) -> Draw
   Drawer { extractor: Extractor(dependence, options), purse: Purse() }
 }
 
-// Feeds in the next symbols. If a check trips partway, the bits that were ready before then are
-// still kept, and the remaining symbols are discarded.
+// Feeds in the next symbols. If a check trips partway, the bits that were ready before then count
+// as unspent until the reset, and the remaining symbols are discarded.
 pub fn Drawer.push(edit self, symbols: [Int]) fails Halted {
   claim @extractor.ledger == (old @extractor).ledger.after_push(symbols)
     and @keeps_progress(old self)
@@ -76,11 +76,14 @@ pub fn Drawer.finish(edit self) fails Halted {
   @purse.add(ready)
 }
 
-// Lifts a halt, discards the symbols that were waiting and starts the health checks afresh. It
-// keeps the unspent bits, and the progress of a request that ran short.
+// Lifts a halt, discards the symbols that were waiting and starts the health checks afresh. If
+// output had halted, it also throws away the unspent bits, which count as spent, and the progress
+// of a request that ran short, since the source may have been failing when it gave them.
 pub fn Drawer.reset(edit self) {
-  claim @extractor.ledger == (old @extractor).ledger.after_reset() and identical(@purse, old @purse)
+  claim @extractor.ledger == (old @extractor).ledger.after_reset()
+  claim if (old self).halted() is none { identical(@purse, old @purse) }
 
+  if @halted() is not none { @purse.discard() }
   @extractor.reset()
 }
 

@@ -28,7 +28,7 @@ test "bits come in the extractor's order, once their symbols have stopped waitin
 
 expect "{Shortage { needed: 2 }}" == "not enough bits: need at least 2 more"
 
-test "a halt refuses requests until a reset, which keeps the bits" {
+test "a halt refuses requests until a reset, which throws the bits away" {
   var drawer = finished(twelve)
   expect drawer.push(List.filled(256, 6)) fails Halted { .. }
   message = spelled(drawer.bits(18)) catch failure { "{failure}" }
@@ -37,15 +37,18 @@ test "a halt refuses requests until a reset, which keeps the bits" {
   expect drawer.bits(19) fails Halted { after: 268, .. }
 
   drawer.reset()
-  expect spelled(drawer.bits(18)) == "001100101001010000"
+  expect drawer.bits(0) == []
+  expect drawer.bits(18) fails Shortage { needed: 18 }
 }
 
-test "a push that trips a check keeps the bits that were ready" {
+test "a push that trips a check counts the bits that were ready" {
   symbols = fair_rolls(1, 512)
   var drawer = Drawer(:independent)
   expect drawer.push(symbols + List.filled(256, 6)) fails Halted { .. }
+  ready = fairbits.extract(symbols[..256], :independent).bits.size
+  expect drawer.spent() == 0 and drawer.unspent() == ready
   drawer.reset()
-  expect drawer.bits(drawer.unspent()) == fairbits.extract(symbols[..256], :independent).bits
+  expect drawer.spent() == ready and drawer.unspent() == 0
 }
 
 test "with nothing fed, a number says how many bits it needs" {
@@ -100,7 +103,7 @@ test "a number can be either end of the widest range" {
   expect drawer.number(Int.min_value(), Int.max_value()) == Int.max_value()
 }
 
-test "a request carries on from a miss, past a halt, a reset and requests that spend nothing" {
+test "a request carries on from a miss, past a reset and requests that spend nothing" {
   var drawer = holding("1110")
   expect drawer.number(1, 6) fails Shortage { needed: 1 }
   expect drawer.spent() == 3 and drawer.unspent() == 1
@@ -108,8 +111,6 @@ test "a request carries on from a miss, past a halt, a reset and requests that s
   expect drawer.number(7, 7) == 7 and drawer.bits(0) == []
   expect drawer.number(6, 1) fails Impossible.empty_range(6, 1)
   expect drawer.number(2, 7) fails Shortage { needed: 2 }
-  expect drawer.push(List.filled(64, 1)) fails Halted { .. }
-  expect drawer.number(1, 6) fails Halted { .. }
   drawer.reset()
 
   drawer.give("1")
@@ -400,6 +401,15 @@ type Model {
   unfinished: (Ask, Int)? = none,
 }
 
+fn Model.reset(edit self) {
+  if @extractor.halted is not none {
+    @spent = @bits.size
+    @unfinished = none
+  }
+
+  @extractor.reset()
+}
+
 type Reply = answer(List<Int>) | impossible | halted(Halted) | short(Int)
 
 fn Model.reply(edit self, ask: Ask) -> Reply {
@@ -511,7 +521,7 @@ test "a drawer agrees with an extractor and the plain rule" (
         expect halt_of(() => drawer.finish()) == model.extractor.halted
       }
       5 => {
-        model.extractor.reset()
+        model.reset()
         drawer.reset()
       }
       6 => {

@@ -55,6 +55,9 @@ pub fn Purse.spend(edit self, count: Size) -> List<Bool> fails Shortage {
   @bits[@next - count..@next]
 }
 
+// Spends all the bits on nothing, and forgets any request's progress.
+pub fn Purse.discard(edit self) { self = Purse { spent: @spent + @unspent().size } }
+
 // Draws one of a request's outcomes, carrying on from any progress that it has made. Bits are spent
 // a whole round at a time, so the rounds are the same however early it's asked.
 pub fn Purse.draw(edit self, request: Request) -> Nat fails Shortage {
