@@ -1,7 +1,8 @@
 // Checks raffles as a stranger would, by README.md's steps and with only what they say to publish.
 // If those steps change, change this file to match.
 
-import ./fairbits { Dependence, Drawer, Extractor, Options }
+import random
+import ./fairbits { Dependence, Drawer, Extractor, Limits, Method, Options }
 
 type Request =
   | number(Int, Int)
@@ -101,6 +102,19 @@ fn Organizer.finish(edit self) {
   @record.entries.push(:finish)
 }
 
+fn Organizer.reset(edit self) {
+  @drawer.reset()
+  @record.entries.push(:reset)
+}
+
+fn Organizer.take_back(edit self, count: Size) {
+  @drawer.take_back(count) catch _ { return }
+  for _ in 0..count {
+    last = @record.entries.find_last_where(entry => entry is :roll(_)) else panic("it was fed")
+    @record.entries.remove(last)
+  }
+}
+
 fn Organizer.ask(edit self, request: Request) {
   answer = @draw(request) catch _ {
     @record.entries.push(:gave_up(@drawer.spent()))
@@ -132,4 +146,40 @@ test "a raffle passes its check after another was given up" {
   organizer.ask(:pick(2, entrants))
   expect organizer.answers == [winners] and organizer.drawer.spent() == spent
   expect check(organizer.record) == [winners]
+}
+
+// Each row has requests with the same N, of which only some count as the same request.
+const lookalikes: List<List<Request>> = [
+  [:number(1, 5), :numbers(1, 1, 5), :number(0, 4), :pick(1, "ABCDE"), :pick(1, "VWXYZ")],
+  [:shuffle("ABC"), :pick(3, "XYZ"), :pick(2, "ABC"), :number(1, 6)],
+  [:numbers(2, 1, 3), :numbers(2, 0, 2), :number(1, 9)],
+  [:pick(2, "ABCDEFGHI"), :pick(2, "RSTUVWXYZ"), :number(1, 72)],
+  [:bits(2), :numbers(2, 0, 1), :number(1, 4)],
+  [:bits(0), :number(7, 7), :pick(0, "ABC"), :shuffle("A")],
+  [:number(2, 1), :pick(4, "ABC")],
+]
+
+test "every honest raffle passes its check, whatever was given up or come back to" (
+  seed: Int,
+  dependence: Dependence,
+  method: Method,
+) {
+  var rng = random.new(seed), row = 0
+  options = Options { method, block_size: rng.between(2, 8), limits: Limits { halt_run: 6 } }
+  var organizer = Organizer(dependence, options)
+  for _ in 0..400 {
+    match rng.below(24) {
+      0..=6 => organizer.push(List.filled_by(rng.below(6), _ => rng.below(3)))
+      7 => organizer.push(List.filled(rng.below(16), 1))
+      8 | 9 => organizer.finish()
+      10 | 11 => organizer.reset()
+      12 => organizer.take_back(rng.below(4))
+      else => {
+        if rng.below(2) == 0 { row = rng.below(lookalikes.size) }
+        organizer.ask(lookalikes[row][rng.below(lookalikes[row].size)])
+      }
+    }
+  }
+
+  expect check(organizer.record) == organizer.answers
 }
