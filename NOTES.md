@@ -30,6 +30,8 @@ None.
 13. Taking back never lifts a halt. It never reaches a symbol that was used or that let others be
     used, even if their bits are unspent or they had none.
 14. No bit from before a halt has any part in an answer that I get after it.
+15. Anyone who follows README.md's steps for checking a raffle, with only what they tell me to
+    publish, gets the answers that I got.
 
 ## Other rules
 - Exactness wins over halting. A check that halted on the order of a block's symbols would bias the
@@ -57,8 +59,6 @@ None.
 - A shortage's figure is at least 1, and with fewer new bits the request would surely fail again. A
   first try with fewer bits than it could possibly need spends none.
 - On average a request spends under two bits more than the base-2 logarithm of its outcomes.
-- Two requests are the same if they ask for as many numbers from the same range, or for as many
-  items from lists of the same length. The items aren't compared, since they may be of any type.
 - A range whose low end is above its high end is impossible even if I ask for no numbers from it.
 - A first try at more than 100 numbers or items gets its figure from logarithms, rounded so that
   it's never too high. It can be a little low, and the next try then says so.

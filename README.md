@@ -114,19 +114,39 @@ request that ran short. So only what you roll after that reset decides the later
 reset keeps both.
 
 ### Checking a raffle
-Before you roll, publish the declaration, the options, the entrants in order and the requests. Then
-publish the rolls, and where each finish and reset came. An extractor that's fed the same gives the
-bits. Each request starts at the first unspent bit, and follows this rule:
+Before you roll, publish the declaration, the options, the entrants in order and the requests that
+you plan. Afterward, publish one record of all these, in the order that they came:
+
+- The rolls, leaving out any that you took back.
+- Each finish and each reset.
+- Each try at a request, with its count, and its range or its entrants in order. That includes every
+  try that ran short, whether you then repeated it, came back to it later or gave up on it.
+
+To check a raffle, go through its record in order. Give the rolls, finishes and resets to an
+extractor, even while it's halted, and keep the bits that it has given out so far. Keep track of how
+many are spent, and of the *open request*, which is one that ran short and can carry on. At first no
+bit is spent and no request is open. After a reset that lifts a halt, all the bits so far are spent
+and no request is open. Any other reset changes neither.
+
+Skip a try that's impossible, or that comes while output has halted. Any other follows this rule:
 
 1. **List its bases.** For numbers, there's one of `high - low + 1` for each number. For a pick from
    n items they're n, n - 1, n - 2 and so on, one for each item picked. For bits, each is 2. N is
-   their product, or 1 if there are none.
-2. **Read the fewest bits that make a hit.** Read as a binary number with the first highest, k bits
-   make X. That's a hit if X < N × floor(2^k / N). If N is 1, no bits are read, and X is 0.
-3. **Split X into choices.** Divide it by the last base, and the remainder is the last choice.
+   their product, or 1 if there are none. If N is 1, go straight to step 5, with an X of 0.
+2. **Find its start.** If it's the same as the open request, it starts where that one started.
+   Otherwise it starts at the first unspent bit. Two requests are the same if they ask for as many
+   numbers from the same range, or for as many items from lists of the same length, whoever is on
+   them. `number` asks for one number, and `shuffle` for all the items.
+3. **Read the fewest bits from there that make a hit.** Read as a binary number with the first
+   highest, k bits make X. That's a hit if X < N × floor(2^k / N). Those k bits are then spent, no
+   request is open, and you go to step 5.
+4. **If the bits so far make no hit, the try ran short,** and has no answer. Of the values of k that
+   you tried, find the largest for which floor(2^k / N) is odd. Those k bits are spent, and this is
+   now the only open request. If there's no such k, nothing changes.
+5. **Split X into choices.** Divide it by the last base, and the remainder is the last choice.
    Divide the quotient by the base before for the choice before, and so on to the first. Ignore the
    final quotient.
-4. **Read off the answer.** A number is `low` plus its choice, and a bit is its choice. For a pick,
+6. **Read off the answer.** A number is `low` plus its choice, and a bit is its choice. For a pick,
    take the list's places in turn from the first, one for each choice, and swap the item there with
    the one that many places further on. Those places then hold the pick, in order.
 
@@ -139,9 +159,16 @@ an independent source with the defaults.
 - A number from 1 to 5 comes next. 101 makes 5, which isn't below 5, but 1010 makes 10, which is
   below 15. Its remainder by 5 is 0, so the number is 1.
 
-If you gave up on a request that ran short, also publish `drawer.spent()` at that point, since the
-next request starts there. It's easier to trust a raffle that repeats each request until it
-succeeds.
+In another raffle, the rolls 6, 2, 5, 2, 4, 5 and a finish give 1110100, and a pick of 2 from A to H
+runs short. floor(2^k / 56) is 1 for six bits and 2 for seven, so six are spent. The organizer gives
+up on it, adds the twelve rolls above and a finish, and then asks for one of these:
+
+- A pick of 2 from the eight entrants S to Z is the same request, so it starts at the first bit.
+  111010000 makes 464, which is below 504. The choices are 2 and 2, so U and V win, with 9 spent.
+- A pick of 2 from the nine entrants R to Z isn't, so it starts at the seventh. N is 72, and 0001100
+  makes 12. The choices are 1 and 4, so S and W win, with 13 spent.
+
+It's easier to trust a raffle that repeats each request until it succeeds.
 
 ## Correcting a slip
 `take_back(count)` leaves an extractor or a drawer as though its last `count` symbols had never been
@@ -277,7 +304,7 @@ For a drawer:
 - Its bits are those that an extractor would give. It spends them in order, and the spent and
   unspent ones add up to the yield's. A request never finishes or otherwise changes the input.
 - **Every answer follows the rule above,** for the bits that its request spent in that try and in
-  those that it carried on from.
+  those that it carried on from. That a published record leads to those bits is only tested.
 - **No bit from before a halt has any part in an answer after it.**
 - The unspent bits, and the progress of a request that ran short, are kept across a push, a finish,
   taking back, or a reset that lifts no halt.
@@ -323,6 +350,8 @@ back are in proved.stet.
   requests gave or reported, and don't depend on how early you asked, except by which side of a halt
   they fall on. Fairness is counted exactly over every input of 15 coin flips, with halts, with
   rolling on and with giving up.
+- That the steps for checking a raffle lead from its record to the drawer's answers. raffle.tests
+  follows them over generated raffles, with tries that run short, halts, resets and corrections.
 - How many bits requests spend on average, and how long they take.
 - A shortage's exact figure, and that a first try with too few bits spends none.
 - That a request for more than 100 numbers or items never asks for more bits than it needs.

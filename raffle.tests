@@ -11,11 +11,18 @@ type Request =
   | shuffle(Text)
   | bits(Size)
 
-type Entry = roll(Int) | finish | reset | answered(Request) | gave_up(spent: Size)
+type Entry = roll(Int) | finish | reset | tried(Request)
 
 data Record { dependence: Dependence, options: Options, entries: List<Entry> = [] }
 
-type Checker { extractor: Extractor, bits: List<Bool> = [], spent: Size = 0 }
+data OpenRequest { request: Request, start: Size }
+
+type Checker {
+  extractor: Extractor,
+  bits: List<Bool> = [],
+  spent: Size = 0,
+  open: OpenRequest? = none,
+}
 
 // The answers that the steps lead to.
 fn check(record: Record) -> List<Text> {
@@ -25,34 +32,74 @@ fn check(record: Record) -> List<Text> {
     match entry {
       :roll(symbol) => checker.extractor.push([symbol], edit checker.bits) catch _ {}
       :finish => checker.extractor.finish(edit checker.bits) catch _ {}
-      :reset => checker.extractor.reset()
-      :gave_up(spent) => checker.spent = spent
-      :answered(request) => if checker.read_hit(request) is some(x) {
-        answers.push(request.answer(x))
-      }
+      :reset => checker.reset()
+      :tried(request) => if checker.read_hit(request) is some(x) { answers.push(request.answer(x)) }
     }
   }
 
   answers
 }
 
-// Returns X, or none if the bits so far make no hit.
+fn Checker.reset(edit self) {
+  if @extractor.halted is not none {
+    @spent = @bits.size
+    @open = none
+  }
+
+  @extractor.reset()
+}
+
+// Returns X, or none if the try has no answer.
 fn Checker.read_hit(edit self, request: Request) -> Int? {
+  if request.is_impossible() or @extractor.halted is not none { return none }
   var n = 1
   for base in request.bases() { n *= base }
   if n == 1 { return 0 }
 
-  start = @spent
+  start = if @open is some(open) and open.request.kind() == request.kind() {
+    open.start
+  } else {
+    @spent
+  }
+
   var x = 0
   for k in 1..=@bits.size - start {
     x = 2 * x + Int(@bits[start + k - 1])
     if x < n * ((1 << k) / n) {
       @spent = start + k
+      @open = none
       return x
     }
   }
 
+  for k in reverse 1..@bits.size - start + 1 {
+    if (1 << k) / n % 2 == 1 {
+      @spent = start + k
+      @open = OpenRequest { request, start }
+      break
+    }
+  }
+
   none
+}
+
+fn Request.is_impossible(self) -> Bool {
+  match self {
+    :number(low, high) | :numbers(_, low, high) => low > high
+    :pick(count, entrants) => count > entrants.size
+    :shuffle(_) | :bits(_) => false
+  }
+}
+
+// Requests of one kind count as the same.
+fn Request.kind(self) -> Text {
+  match self {
+    :number(low, high) => "1 from {low} to {high}"
+    :numbers(count, low, high) => "{count} from {low} to {high}"
+    :pick(count, entrants) => "{count} of {entrants.size} items"
+    :shuffle(entrants) => "{entrants.size} of {entrants.size} items"
+    :bits(count) => "{count} bits"
+  }
 }
 
 fn Request.bases(self) -> List<Int> {
@@ -116,12 +163,8 @@ fn Organizer.take_back(edit self, count: Size) {
 }
 
 fn Organizer.ask(edit self, request: Request) {
-  answer = @draw(request) catch _ {
-    @record.entries.push(:gave_up(@drawer.spent()))
-    return
-  }
-
-  @record.entries.push(:answered(request))
+  @record.entries.push(:tried(request))
+  answer = @draw(request) catch _ { return }
   @answers.push(answer)
 }
 
@@ -169,13 +212,13 @@ test "every honest raffle passes its check, whatever was given up or come back t
   var organizer = Organizer(dependence, options)
   for _ in 0..400 {
     match rng.below(24) {
-      0..=6 => organizer.push(List.filled_by(rng.below(6), _ => rng.below(3)))
+      0..=6 => organizer.push(List.filled_by(rng.below(4), _ => rng.below(3)))
       7 => organizer.push(List.filled(rng.below(16), 1))
       8 | 9 => organizer.finish()
       10 | 11 => organizer.reset()
       12 => organizer.take_back(rng.below(4))
       else => {
-        if rng.below(2) == 0 { row = rng.below(lookalikes.size) }
+        if rng.below(5) == 0 { row = rng.below(lookalikes.size) }
         organizer.ask(lookalikes[row][rng.below(lookalikes[row].size)])
       }
     }
