@@ -810,6 +810,27 @@ test "what's kept for taking back doesn't grow, even if the source sticks or cyc
   expect extractor.checkpoint is some(kept) and kept.since.runs.size <= 256
 }
 
+// How many runs of symbols it keeps for taking back.
+fn Extractor.kept(self) -> Size { @checkpoint?.since.runs.size else 0 }
+
+test "a short cycle of constant blocks doesn't fill the memory" {
+  var extractor = Extractor(:independent, Options { block_size: 2 }), bits = List<Bool>()
+  for _ in 0..10 {
+    extractor.push(cycled([1, 1, 2, 2], 10_240), edit bits)
+    expect extractor.kept() <= 10_000
+  }
+
+  expect extractor.yield == Yield { fed: 102_400, waiting: 102_400 }
+  expect extractor.told() == ["the source repeated a cycle of 4 for 102400 symbols"]
+}
+
+test "10,000 symbols of such a cycle can all be taken back" {
+  var extractor = Extractor(:independent, Options { block_size: 2 }), bits = List<Bool>()
+  extractor.push(cycled([1, 1, 2, 2], 10_000), edit bits)
+  extractor.take_back(10_000)
+  expect extractor.yield == Yield {} and extractor.told().is_empty()
+}
+
 test "a slip can be corrected anywhere in a long stream, except in the last place of a block" {
   dependence = each(Dependence.all)
   options = Options { method: each(Method.all), block_size: each(5, 256) }
