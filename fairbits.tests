@@ -824,6 +824,26 @@ test "a short cycle of constant blocks doesn't fill the memory" {
   expect extractor.told() == ["the source repeated a cycle of 4 for 102400 symbols"]
 }
 
+test "no source of constant blocks fills the memory, whether or not it cycles" (
+  seed: Int,
+  dependence: Dependence,
+  block_size: SmallBlock,
+) {
+  var rng = random.new(seed), bits = List<Bool>()
+  var extractor = Extractor(dependence, Options { block_size, limits: Limits.never_halt() })
+  extractor.push(rolls(seed, [1.0; 6], rng.below(100) * block_size), edit bits)
+
+  faces = [2, 3, 6, 1 << 60][rng.below(4)]
+  is_cycle = rng.chance(0.5)
+  for at in 0..25_000 {
+    symbol = if is_cycle { at % faces } else { rng.below(faces) }
+    extractor.push(List.filled(block_size, symbol), edit bits)
+
+    // The checkpoint may still have some of the rolls from before.
+    expect extractor.kept() <= 10_000 + 256
+  }
+}
+
 test "10,000 symbols of such a cycle can all be taken back" {
   var extractor = Extractor(:independent, Options { block_size: 2 }), bits = List<Bool>()
   extractor.push(cycled([1, 1, 2, 2], 10_000), edit bits)
