@@ -1,7 +1,10 @@
 # Notes
 
 ## Open questions about the spec
-None.
+- Is it all right that a stuck key's first block is final if it happens to be a 10,000th waiting
+  block? That takes about 20,000 waiting symbols before it, and the rest of the run can still be
+  taken back. For now it's final. Sparing it would let a slip that I'd corrected shorten how far I
+  can take back, against rule 11.
 
 ## Rules that must always hold
 1. If my source is what I declared, all outputs of the same length are exactly equally likely,
@@ -32,6 +35,7 @@ None.
 14. No bit from before a halt has any part in an answer that I get after it.
 15. Anyone who follows README.md's steps for checking a raffle, with only what they tell me to
     publish, gets the answers that I got.
+16. What's kept for taking back doesn't grow with my input, even if each block shows only one symbol.
 
 ## Other rules
 - Exactness wins over halting. A check that halted on the order of a block's symbols would bias the

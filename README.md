@@ -204,6 +204,9 @@ It takes back all that you ask for, or changes nothing and fails with `TooFarBac
   `block_size`.
 - **The symbol that tripped a check,** which is final too, since only a reset lifts a halt. Those
   that were fed after it can be taken back.
+- **The end of every 10,000th waiting block,** not counting a block that just repeats the one
+  before. So a stuck key's blocks count as one, however many it fills. That many only wait if each
+  shows a single symbol, as 1, 1, 2, 2 does in blocks of 2, and keeping them all would fill the memory.
 
 Only use it to make the record match what was rolled. Taking back real rolls and rolling again can
 bias the bits, even if you don't look at them, since whether it's refused depends on the rolls.
@@ -292,7 +295,9 @@ These hold for both methods and both declarations, with any symbols, block size 
 - **Once symbols are taken back, the bits, yield figures and halts are as if you'd never fed them,**
   then and after any later pushes, finishes and resets. That the warnings are too is only tested.
 - You can take back just as many symbols in two goes as in one.
-- All of your last push can be taken back, unless it tripped a check or let any symbols be used.
+- All of your last push can be taken back, unless it tripped a check, let any symbols be used or
+  ended a 10,000th waiting block. That last limit never applies while at most 10,000 symbols are
+  waiting, nor to a push of one symbol over and over that begins by then.
 - Taking back never reaches past a reset or a finish. A finish that's refused because output had
   already halted doesn't count.
 - Taking back never lifts a halt, or changes the counts of used symbols and bits. It changes nothing
@@ -338,9 +343,8 @@ back are in proved.stet.
   compared with a plain account of the checks, over generated calls and limits.
 - That taking back leaves the same warnings too. That's compared with an extractor that was never fed
   those symbols, over generated calls.
-- That what's kept for taking back stays small for a fair die, a stuck one and the cycle 1, 2, 3. It
-  grows without limit if the source only changes between blocks and never halts, as 1, 1, 2, 2 does
-  in blocks of 2. That's a bug, which REVIEWS.md describes.
+- That what's kept for taking back stays small for a fair die, a stuck one, the cycle 1, 2, 3, and
+  generated sources whose blocks each show only one symbol.
 - That changing `warn_run` or `warn_percent` changes nothing but the warnings.
 - That chunks don't change the bits if you push the rest of a chunk again after each halt.
 - That the defaults are those given above.

@@ -9,6 +9,7 @@ pub module
 
 part proofs/checkpoints
 
+import ./backlog { Backlog }
 import ./blocks
 import ./drawer
 import ./health { Monitor }
@@ -73,6 +74,7 @@ TooFarBack is Shown {
 type Checkpoint {
   monitor: Monitor,
   held: List<Bool>,
+  backlog: Backlog,
   yield: Yield,
   ledger: ProofOnly<Ledger>,
   since: Tape = Tape(),
@@ -89,6 +91,7 @@ pub type Extractor {
   monitor: Monitor,
   block: List<Int> = [],
   held: List<Bool> = [],
+  backlog: Backlog = Backlog(),
   // Taking back goes back to this, and feeds in the symbols that stay. If there's none, the next
   // symbol makes one.
   checkpoint: Checkpoint? = none,
@@ -163,12 +166,21 @@ pub fn Extractor.push(edit self, symbols: [Int], edit bits: List<Bool>) fails Ha
     ledger.sticking_trips(old @ledger, symbols, symbols[0])
   }
 
-  // It can be taken back unless it uses symbols or trips a check.
+  // It can be taken back unless it uses symbols, trips a check or reaches a cutoff.
   claim if (old self).follows_ledger() {
     if @is_quiet_since(old self) {
       @reach() == (old self).reach() + symbols.size and @ledger_before(symbols.size) == old @ledger
     } else {
       @reach() < symbols.size
+    }
+  }
+
+  // There's no cutoff until over 10,000 symbols are waiting, nor in a stuck run that began by then.
+  claim if (old self).follows_ledger()
+      and @yield.used == old @yield.used
+      and @halted == old @halted {
+    if @yield.waiting <= 10_000 or (is_stuck and old @yield.waiting <= 10_000) {
+      @is_quiet_since(old self)
     }
   }
 
@@ -193,6 +205,13 @@ pub fn Extractor.push(edit self, symbols: [Int], edit bits: List<Bool>) fails Ha
       } else {
         @final > old @yield.fed
       }
+    }
+
+    invariant if (old self).follows_ledger()
+        and @yield.used == old @yield.used
+        and @halted == old @halted {
+      old @backlog.count <= @backlog.count
+        and if is_stuck { @has_counted_stuck(old self, symbols.first() else 0) }
     }
 
     invariant if (old self).follows_ledger() and old @halted is not none {
@@ -280,7 +299,8 @@ pub fn Extractor.reset(edit self) {
 }
 
 // Takes back the last `count` symbols as though they'd never been fed, or fails and changes
-// nothing. It can't undo a finish, a reset, a halt or the use of any symbols. Only use it to
+// nothing. It can't undo a finish, a reset, a halt or the use of any symbols. Nor can it reopen
+// every 10,000th waiting block, not counting those that repeat the one before. Only use it to
 // correct the record of what the source showed, since dropping real symbols biases the bits.
 pub fn Extractor.take_back(edit self, count: Size) fails TooFarBack {
   claim fails == (count > (old self).reach())
@@ -334,6 +354,7 @@ fn Extractor.replay(edit self, count: Size) {
   @block.clear()
   @monitor = take checkpoint.monitor
   @held = take checkpoint.held
+  @backlog = checkpoint.backlog
   @yield = checkpoint.yield
   @final = @yield.fed
   @ledger = checkpoint.ledger
@@ -381,10 +402,18 @@ fn Extractor.feed(edit self, symbol: Int, edit bits: List<Bool>) {
   }
 
   claim if (old self).is_recording() { @has_recorded(old self, symbol) }
-  claim if (old self).follows_ledger() { @follows_ledger() }
+  claim if (old self).follows_ledger() { @follows_ledger() } by {
+    recording_allows_replay(old self, self, symbol)
+  }
 
   if @checkpoint is none and @halted is none {
-    @checkpoint = Checkpoint { monitor: @monitor, held: @held, yield: @yield, ledger: @ledger }
+    @checkpoint = Checkpoint {
+      monitor: @monitor,
+      held: @held,
+      backlog: @backlog,
+      yield: @yield,
+      ledger: @ledger,
+    }
   }
 
   @ledger = proof_only(Ledger { ..@ledger, open: @ledger.open + [symbol] })
@@ -425,6 +454,7 @@ fn Extractor.end_block(edit self, edit bits: List<Bool>) {
     @held = blocks.bits_of(@block, @dependence, @options.method)
   }
 
+  if @backlog.add(@block) { @final = @yield.fed }
   @record_block()
   @block.clear()
 }
@@ -447,6 +477,7 @@ fn Extractor.release(edit self, edit bits: List<Bool>) {
   @yield.used += @yield.waiting - @block.size
   @yield.waiting = @block.size
   @held.clear()
+  @backlog = Backlog()
 }
 
 fn Extractor.discard_waiting(edit self) {
@@ -454,6 +485,7 @@ fn Extractor.discard_waiting(edit self) {
   @yield.waiting = 0
   @block.clear()
   @held.clear()
+  @backlog = Backlog()
 }
 
 pub data Extraction { bits: List<Bool>, yield: Yield, warnings: List<Warning> }
@@ -519,9 +551,11 @@ pub spec fn Extractor.follows_ledger(self) -> Bool { @is_in_step() and @can_repl
 // How many symbols can be taken back.
 pub spec fn Extractor.reach(self) -> Int { @yield.fed - @final }
 
-// Whether it has used no symbols and tripped no check since it was `earlier`.
+// Whether it has used no symbols, tripped no check and reached no cutoff since it was `earlier`.
 pub spec fn Extractor.is_quiet_since(self, earlier: Extractor) -> Bool {
-  @yield.used == earlier.yield.used and @halted == earlier.halted
+  @yield.used == earlier.yield.used
+    and @halted == earlier.halted
+    and @backlog.cutoffs() == earlier.backlog.cutoffs()
 }
 
 // Whether its state and figures are those that its ledger gives.
@@ -536,6 +570,7 @@ spec fn Extractor.has_ledger_so_far(self) -> Bool {
     and (@halted is not none) == @ledger.is_halted
     and @block == (if @ledger.is_halted { [] } else { @ledger.open })
     and @held == @ledger.held()
+    and @backlog.has_counted(@ledger.waiting())
     and @yield.fed == @ledger.symbols().size
     and @yield.used == joined(@ledger.used()).size
     and @yield.waiting == joined(@ledger.waiting()).size + @block.size

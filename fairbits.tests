@@ -851,6 +851,63 @@ test "10,000 symbols of such a cycle can all be taken back" {
   expect extractor.yield == Yield {} and extractor.told().is_empty()
 }
 
+// How many symbols it says that it could take back.
+fn Extractor.most(self) -> Size {
+  var trial = copy self
+  trial.take_back(@yield.fed + 1) catch refusal { return refusal.most }
+  panic("no more can be taken back than was fed")
+}
+
+test "taking back stops at every 10,000th waiting block, not counting repeats" {
+  (block_size, repeats) = each((2, 1), (2, 2), (3, 1))
+  options = Options { block_size }
+  run = block_size * repeats
+  symbols = List.filled_by(20_002 * run, at => at / run % 3)
+  var extractor = Extractor(:independent, options), bits = List<Bool>(), cutoff = 0
+  for next in [9999 * run + block_size, 19_999 * run + block_size] {
+    extractor.push(symbols[cutoff..next - 1], edit bits)
+    expect extractor.most() == next - 1 - cutoff
+
+    // A correction doesn't move the limit.
+    extractor.take_back(100)
+    extractor.push(symbols[next - 101..next + 3], edit bits)
+    expect extractor.most() == 3
+    extractor.take_back(3)
+    expect extractor.most() == 0
+    cutoff = next
+  }
+
+  extractor.push(twelve, edit bits)
+  extractor.finish(edit bits)
+  expect extract(symbols[..cutoff] + twelve, :independent, options)
+    == Extraction { bits, yield: extractor.yield, warnings: extractor.warnings() }
+}
+
+test "blocks that have stopped waiting don't count toward that limit" {
+  var extractor = Extractor(:independent, Options { block_size: 2 }), bits = List<Bool>()
+  extractor.push(cycled([1, 1, 2, 2], 16_000), edit bits)
+  match each("finish", "reset", "use") {
+    "finish" => extractor.finish(edit bits)
+    "reset" => extractor.reset()
+    else => extractor.push([1, 2], edit bits)
+  }
+
+  extractor.push(cycled([1, 1, 2, 2], 16_000), edit bits)
+  expect extractor.most() == 16_000
+}
+
+test "a stuck key can be taken back however many blocks it fills, even after a long cycle" {
+  options = Options { block_size: 2, limits: Limits.never_halt() }
+  var extractor = Extractor(:independent, options), bits = List<Bool>()
+  extractor.push(twelve + cycled([1, 1, 2, 2], each(0, 10_000, 30_000)), edit bits)
+  before = copy extractor
+  extractor.push(List.filled(30_000, 6) + [5, 5], edit bits)
+  expect extractor.most() == before.most() + 30_002
+
+  extractor.take_back(30_002)
+  expect extractor.yield == before.yield and extractor.warnings() == before.warnings()
+}
+
 test "a slip can be corrected anywhere in a long stream, except in the last place of a block" {
   dependence = each(Dependence.all)
   options = Options { method: each(Method.all), block_size: each(5, 256) }

@@ -28,6 +28,8 @@ spec fn Extractor.is_recording(self) -> Bool {
     and (@checkpoint is not none or @block.size == 0)
     and (@held.size == 0 or @yield.waiting > @block.size)
     and (start.held.size == 0 or start.yield.waiting > 0)
+    and 2 * @backlog.count <= @yield.waiting - @block.size
+    and 2 * start.backlog.count <= start.yield.waiting
 }
 
 // What it was at its checkpoint, and the symbols that it has been fed since.
@@ -38,6 +40,7 @@ spec fn Extractor.rewound(self) -> Extractor {
     options: @options,
     monitor: saved.monitor,
     held: saved.held,
+    backlog: saved.backlog,
     final: saved.yield.fed,
     yield: saved.yield,
     ledger: saved.ledger,
@@ -75,4 +78,24 @@ spec fn Extractor.has_replayed(self, start: Extractor, symbols: [Int]) -> Bool {
 spec fn Extractor.has_checkpoint_in(self, start: Ledger, symbols: [Int]) -> Bool {
   at = symbols.size - @since().size
   at >= 0 and @since() == symbols[at..] and @rewound().ledger == start.after_push(symbols[..at])
+}
+
+// Whether a source that has been stuck since `earlier` has added at most two blocks to the count:
+// the one in which it stuck, and the first that it filled.
+spec fn Extractor.has_counted_stuck(self, earlier: Extractor, stuck: Int) -> Bool {
+  added = @backlog.count - earlier.backlog.count
+  added == 0
+    or ((every symbol in @block { symbol == stuck })
+      and (added == 1 or (added == 2 and @backlog.is_stuck_on(stuck))))
+}
+
+proof fn recording_allows_replay(earlier: Extractor, later: Extractor, symbol: Int) {
+  require earlier.follows_ledger(), later.is_in_step(), later.has_recorded(earlier, symbol)
+  require later.ledger == earlier.ledger.after_symbol(symbol)
+  require earlier.ledger.bits().is_prefix_of(later.ledger.bits())
+  claim later.can_replay()
+
+  if later.halted is none {
+    prove later.is_quiet_since(earlier) == later.ledger.is_quiet_since(earlier.ledger)
+  }
 }

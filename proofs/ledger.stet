@@ -1,6 +1,7 @@
 // What an Extractor is proved to do. A ledger keeps every symbol that has been fed in, in blocks,
 // and says which of those blocks were used. It calls none of the Extractor's code.
 
+import ../backlog { cutoffs_in }
 import ../blocks { Dependence, Method }
 import ../fairbits { Halted, Options }
 import ../health
@@ -60,7 +61,8 @@ pub spec fn Ledger.without_open(self, count: Int) -> Ledger {
   if 0 <= count <= @open.size { Ledger { ..self, open: @open[..@open.size - count] } } else { self }
 }
 
-// How many of the last symbols of a push would use none, give no bits and trip no check.
+// How many of the last symbols of a push would use none, give no bits, trip no check and reach no
+// cutoff.
 pub spec fn Ledger.quiet_run(self, symbols: [Int]) -> Int {
   claim 0 <= result <= symbols.size
 
@@ -73,6 +75,7 @@ pub spec fn Ledger.is_quiet_since(self, earlier: Ledger) -> Bool {
   joined(@used()).size == joined(earlier.used()).size
     and @bits() == earlier.bits()
     and @is_halted == earlier.is_halted
+    and cutoffs_in(@waiting()) == cutoffs_in(earlier.waiting())
 }
 
 // A block that trips a check is discarded with those that were waiting. Otherwise it waits in its

@@ -42,11 +42,27 @@ fn survives_a_stuck_key(symbols: [Int]) -> Bool {
   ends_right(extractor, bits, symbols, options)
 }
 
+// Nothing is ever used, and there's a cutoff at every 20,000th symbol.
+fn survives_a_short_cycle() -> Bool {
+  options = Options { block_size: 2 }
+  symbols = List.filled_by(10_240_000, at => 1 + at / 2 % 2)
+  var extractor = Extractor(:independent, options), bits = List<Bool>()
+  for chunk in symbols.chunks(10_240) { extractor.push(chunk, edit bits) }
+  extractor.push(symbols[..19_999], edit bits)
+  extractor.take_back(19_999)
+  extractor.yield.waiting == symbols.size
+    and bits.is_empty()
+    and extractor.warnings() == [:cycling(4, symbols.size)]
+    and ends_right(extractor, bits, symbols, options)
+}
+
 fn main() -> u8 {
   var rng = random.new(1)
   symbols = List.filled_by(200_000, _ => rng.between(1, 6))
   slips = survives_many_slips(symbols)
   stuck_key = survives_a_stuck_key(symbols[..60_000])
   Console.print("Many slips are corrected: {slips}. A stuck key is corrected: {stuck_key}.")
-  if slips and stuck_key { 0 } else { 1 }
+  cycle = survives_a_short_cycle()
+  Console.print("A short cycle is corrected: {cycle}.")
+  if slips and stuck_key and cycle { 0 } else { 1 }
 }
