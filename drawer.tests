@@ -208,6 +208,30 @@ test "a request that ran short starts afresh after a reset, but only if that lif
   expect (drawer.spent(), drawer.unspent()) == if halts { (13, 12) } else { (9, 16) }
 }
 
+test "a run that's too short for a warning still gives its bits" {
+  var drawer = finished(twelve + List.filled(5, 1))
+  expect drawer.unspent() == 28 and drawer.warnings().is_empty()
+  expect drawer.pick(2, "ABCDEFGH".char_list()) == ['A', 'B']
+}
+
+test "a few rolls of the first block can decide a raffle with no warning, as README.md says" {
+  (dependence, method, before, deciding, after) = each(
+    (Dependence.independent, fairbits.Method.rank, 44, "211111", 0),
+    (:independent, :rank, 250, "211111", 744),
+    (:independent, :peres, 0, "161616161616", 38),
+    (:markov, :rank, 200, "11111111111111111111", 0),
+    (:markov, :peres, 0, "116116116116116116", 200),
+  )
+
+  for seed in 0..100 {
+    others = fair_rolls(seed, before + after).map(face => face + 1)
+    var drawer = Drawer(dependence, Options { method })
+    drawer.push(others[..before] + digits(deciding) + others[before..])
+    drawer.finish()
+    expect drawer.pick(2, "ABCDEFGH".char_list()) == ['A', 'B'] and drawer.warnings().is_empty()
+  }
+}
+
 test "a slip is corrected before the raffle" {
   entrants = "ABCDEFGH".char_list()
   var drawer = Drawer(:independent)
