@@ -113,6 +113,19 @@ A reset that lifts a halt throws away the unspent bits, which count as spent, an
 request that ran short. So only what you roll after that reset decides the later answers. Any other
 reset keeps both.
 
+### A few rolls decide each answer
+The bits aren't mixed, so an answer doesn't rest on all your rolls, and rolling more doesn't change
+that. With the defaults, **the first answers rest on the last few rolls of the first block.** Those
+are the rolls just before your first finish, or those up to the 256th if you roll more than that.
+Later answers work back through that block, and then start at the end of the next. With `:peres`,
+the first answers rest on the block's first few rolls instead. Under `:markov`, they rest on the
+last or first few of the rolls that followed its lowest face.
+
+So **a run that's too short for a warning can decide them.** After 44 fair rolls, a 2, five 1s and a
+finish, A and B won a pick of 2 from A to H in all of 1,000 raffles, and none had a warning. A fair
+die can roll that too, and then the raffle is fair. But if your die stuck for a moment, or someone
+placed those few rolls, reading the warnings won't protect you. Every roll has to be sound.
+
 ### Checking a raffle
 Before you roll, publish the declaration, the options, the entrants in order and the requests that
 you plan. Afterward, publish one record of all these, in the order that they came:
@@ -259,9 +272,10 @@ symbols. That can warn but never halts, and the window goes on filling. So with 
 rolls are enough to be called lopsided, and 49 aren't.
 
 Only counts in whole blocks can halt the output, because halting on the symbols' order would itself
-bias the bits. So a source that sticks briefly and recovers gets a warning, but its bits are still
-given out. So are those of a source that sticks shortly before a `finish`, or near the end of what
-you give `extract`. Such bits can be far from even, so read the warnings.
+bias the bits. So the bits of a source that sticks briefly and recovers are still given out. So are
+those of a source that sticks shortly before a `finish`, or near the end of what you give `extract`.
+Such bits can be far from even, and there's only a warning if the run reaches `warn_run`. A much
+shorter one can decide a raffle, as "A few rolls decide each answer" explains above.
 
 ## What's proved
 These hold for both methods and both declarations, with any symbols, block size and limits.
