@@ -269,7 +269,8 @@ the first round. Streaks carry on across blocks and finishes, and a reset clears
 
 A `finish` that succeeds also judges the unfinished window, if it has at least half of `window`
 symbols. That can warn but never halts, and the window goes on filling. So with the defaults, 50
-rolls are enough to be called lopsided, and 49 aren't.
+rolls are enough to be called lopsided, and 49 aren't. A window keeps a count for each different
+symbol in it, so a long one takes memory if your readings are wide.
 
 Only counts in whole blocks can halt the output, because halting on the symbols' order would itself
 bias the bits. So the bits of a source that sticks briefly and recovers are still given out. So are
@@ -359,6 +360,8 @@ back are in proved.stet.
   those symbols, over generated calls.
 - That what's kept for taking back stays small for a fair die, a stuck one, the cycle 1, 2, 3, and
   generated sources whose blocks each show only one symbol.
+- That a long `window` takes at most a few times as long as the default one, however often you
+  finish or take back.
 - That changing `warn_run` or `warn_percent` changes nothing but the warnings.
 - That chunks don't change the bits if you push the rest of a chunk again after each halt.
 - That the defaults are those given above.

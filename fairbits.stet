@@ -72,7 +72,7 @@ TooFarBack is Shown {
 
 // An extractor's state between two blocks, and the symbols of the blocks that have ended since.
 type Checkpoint {
-  monitor: Monitor,
+  mark: health.Mark,
   held: List<Bool>,
   backlog: Backlog,
   yield: Yield,
@@ -352,12 +352,13 @@ fn Extractor.replay(edit self, count: Size) {
   checkpoint.since.extend(@block)
   since = take checkpoint.since
   @block.clear()
-  @monitor = take checkpoint.monitor
+  @monitor.rewind(take checkpoint.mark)
   @held = take checkpoint.held
   @backlog = checkpoint.backlog
   @yield = checkpoint.yield
   @final = @yield.fed
   @ledger = checkpoint.ledger
+  prove if is_sound { @is_in_step() }
 
   // Any bits that come of this were given out the first time.
   var repeated = List<Bool>(), left = since.size - count
@@ -408,7 +409,7 @@ fn Extractor.feed(edit self, symbol: Int, edit bits: List<Bool>) {
 
   if @checkpoint is none and @halted is none {
     @checkpoint = Checkpoint {
-      monitor: @monitor,
+      mark: @monitor.mark(),
       held: @held,
       backlog: @backlog,
       yield: @yield,
@@ -463,7 +464,7 @@ fn Extractor.end_block(edit self, edit bits: List<Bool>) {
 fn Extractor.record_block(edit self) {
   edit checkpoint = @checkpoint else return
   age = checkpoint.since.size + @block.size
-  if @final == @yield.fed and age >= max(checkpoint_spacing, checkpoint.monitor.faces()) {
+  if @final == @yield.fed and age >= checkpoint_spacing {
     @checkpoint = none
   } else {
     checkpoint.since.extend(@block)

@@ -954,7 +954,8 @@ test "taking back agrees with an extractor that was never fed those symbols" (
   block_size: SmallBlock,
 ) {
   loud = Limits { ..Limits.never_halt(), warn_run: 2, warn_percent: 40, window: 11 }
-  options = Options { method, block_size, limits: each(loud, short_runs, small_windows) }
+  long = Limits { ..loud, warn_percent: 0, window: 600 }
+  options = Options { method, block_size, limits: each(loud, long, short_runs, small_windows) }
   var rng = random.new(seed), real = Session { extractor: Extractor(dependence, options) }
 
   // `earlier` has what `plain` was before each symbol that can still be taken back.

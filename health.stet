@@ -2,6 +2,8 @@
 
 part proofs/health
 
+import ./tally { Tally, is_commonest }
+
 // Longer cycles than this aren't watched for.
 const longest_period = 16
 
@@ -62,8 +64,7 @@ pub type Monitor {
   run: Size = 0,
 
   // The window so far.
-  counts: Map<Int, Int> = Map(),
-  counted: Size = 0,
+  window: Tally = Tally(),
 
   streaks: Streaks = Streaks {},
   cycles: Cycles = Cycles {},
@@ -73,6 +74,9 @@ pub type Monitor {
   trending: Warning? = none,
   cycling: Warning? = none,
 }
+
+// What a monitor was, apart from its window, which keeps its own mark.
+pub type Mark { monitor: Monitor }
 
 // The last two symbols, and how many of the latest have been the same or have alternated.
 type Streaks {
@@ -105,8 +109,17 @@ pub fn Monitor.warnings(self) -> List<Warning> {
   [@stuck, @alternating, @lopsided, @trending, @cycling].filter_map(warning => warning)
 }
 
-// How many different symbols it's counting, which is what makes it slow to copy.
-pub fn Monitor.faces(self) -> Size { @counts.size }
+// Returns a mark to go back to, which takes the place of any earlier one.
+pub fn Monitor.mark(edit self) -> Mark {
+  @window.mark()
+  Mark { monitor: Monitor { ..self, window: Tally() } }
+}
+
+pub fn Monitor.rewind(edit self, take mark: Mark) {
+  swap(edit @window, edit mark.monitor.window)
+  self = take mark.monitor
+  @window.rewind()
+}
 
 // Takes in the next symbol. What this notices depends on order, so it can only warn.
 pub fn Monitor.watch(edit self, symbol: Int) {
@@ -206,18 +219,11 @@ fn Monitor.check_window(edit self, block: [Int]) -> Warning? {
       and if result is some(cause) { is_true_of(cause, @checked, @limits) }
   }
 
-  for at, symbol in block {
-    invariant if is_counted { is_tally(@counts, before + block[..at]) }
-
-    @counts.increment(symbol)
-  }
-
-  @counted += block.size
-  if @counted < @limits.window { return none }
+  @window.extend(block)
+  if @window.size < @limits.window { return none }
 
   cause = @judge_window()
-  @counts.clear()
-  @counted = 0
+  @window.clear()
   cause
 }
 
@@ -229,7 +235,7 @@ pub fn Monitor.finish(edit self) {
       and if (old self).has_judged_if_full() { reports_window(@warnings(), @checked, @limits) }
   }
 
-  if 2 * @counted >= @limits.window { _ = @judge_window() }
+  if 2 * @window.size >= @limits.window { _ = @judge_window() }
 }
 
 // Warns if the window so far is lopsided, and returns the same figures if it's over `halt_percent`.
@@ -244,15 +250,8 @@ fn Monitor.judge_window(edit self) -> Warning? {
       and if result is some(cause) { is_true_of(cause, @checked, @limits) }
   }
 
-  // The counts are in the order that their symbols first came, which mustn't decide a tie.
-  commonest = @counts.entry_list().min_by(entry => (-entry.value, entry.key))
-    else panic("a window that's judged has symbols")
-  prove if is_counted { commonest.value == window.count_of(commonest.key) }
-  prove if is_counted {
-    every symbol in window { window.count_of(symbol) <= commonest.value }
-  }
-
-  warning = Warning.lopsided(commonest.key, commonest.value, @counted)
-  if commonest.value * 100 > @counted * @limits.warn_percent { @lopsided = warning }
-  if commonest.value * 100 > @counted * @limits.halt_percent { warning } else { none }
+  commonest = @window.commonest()
+  warning = Warning.lopsided(commonest.symbol, commonest.count, @window.size)
+  if commonest.count * 100 > @window.size * @limits.warn_percent { @lopsided = warning }
+  if commonest.count * 100 > @window.size * @limits.halt_percent { warning } else { none }
 }

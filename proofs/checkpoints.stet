@@ -38,7 +38,7 @@ spec fn Extractor.rewound(self) -> Extractor {
   Extractor {
     dependence: @dependence,
     options: @options,
-    monitor: saved.monitor,
+    monitor: @monitor.rewound(saved.mark),
     held: saved.held,
     backlog: saved.backlog,
     final: saved.yield.fed,
@@ -53,7 +53,9 @@ spec fn Extractor.since(self) -> [Int] {
 
 // Whether it has the checkpoint that it had `earlier`, and has recorded these symbols too.
 spec fn Extractor.extends(self, earlier: Extractor, symbols: [Int]) -> Bool {
-  identical(@rewound(), earlier.rewound()) and @since() == earlier.since() + symbols
+  @rewound().ledger == earlier.rewound().ledger
+    and (@rewound().is_in_step() or not earlier.rewound().is_in_step())
+    and @since() == earlier.since() + symbols
 }
 
 // Whether its checkpoint and its reach are as one more symbol should leave them.

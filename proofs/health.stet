@@ -55,14 +55,6 @@ spec fn is_true_of(cause: Warning, blocks: [[Int]], limits: Limits) -> Bool {
   }
 }
 
-// Of symbols that tie, only the lowest counts.
-spec fn is_commonest(symbol: Int, window: [Int]) -> Bool {
-  every other in window {
-    window.count_of(other) < window.count_of(symbol)
-      or (window.count_of(other) == window.count_of(symbol) and other >= symbol)
-  }
-}
-
 // Whether these warnings report the latest window, full or not, if it's lopsided and at least half
 // as large as a window should be.
 pub spec fn reports_window(warnings: [Warning], blocks: [[Int]], limits: Limits) -> Bool {
@@ -141,14 +133,11 @@ spec fn Monitor.has_run_of(self, blocks: [[Int]]) -> Bool {
   }
 }
 
-spec fn Monitor.has_window(self, window: [Int]) -> Bool {
-  @counted == window.size and is_tally(@counts, window)
-}
+spec fn Monitor.has_window(self, window: [Int]) -> Bool { @window.symbols == window }
 
-spec fn is_tally(counts: Map<Int, Int>, symbols: [Int]) -> Bool {
-  (every symbol in symbols {
-    any key, _ in counts { key == symbol }
-  }) and every symbol: Int { (counts.get(symbol) else 0) == symbols.count_of(symbol) }
+// What it was when it made its latest mark.
+pub spec fn Monitor.rewound(self, mark: Mark) -> Monitor {
+  Monitor { ..mark.monitor, window: @window.rewound() }
 }
 
 // Halting can't favor one arrangement of a block over another.
