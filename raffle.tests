@@ -210,10 +210,13 @@ test "every honest raffle passes its check, whatever was given up or come back t
   var rng = random.new(seed), row = 0
   options = Options { method, block_size: rng.between(2, 8), limits: Limits { halt_run: 6 } }
   var organizer = Organizer(dependence, options)
-  for _ in 0..400 {
+
+  // A source that sticks is halted for much of the time, so few of its requests carry on.
+  sticks = each(false, true)
+  for _ in 0..2000 {
     match rng.below(24) {
       0..=6 => organizer.push(List.filled_by(rng.below(4), _ => rng.below(3)))
-      7 => organizer.push(List.filled(rng.below(16), 1))
+      7 if sticks => organizer.push(List.filled(rng.below(16), 1))
       8 | 9 => organizer.finish()
       10 | 11 => organizer.reset()
       12 => organizer.take_back(rng.below(4))
