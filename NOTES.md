@@ -35,7 +35,7 @@
 14. No bit from before a halt has any part in an answer that I get after it.
 15. Anyone who follows README.md's steps for checking a raffle, with only what they tell me to
     publish, gets the answers that I got.
-16. What's kept for taking back doesn't grow with my input, even if each block shows only one symbol.
+16. What's kept for taking back doesn't grow with my input, even if each block shows one symbol.
 
 ## Other rules
 - Exactness wins over halting. A check that halted on the order of a block's symbols would bias the

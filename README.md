@@ -90,7 +90,7 @@ fn main() {
 | `drawer.shuffle(items)` | A pick of the whole list. |
 | `drawer.bits(count)` | The oldest unspent bits, in the extractor's order. |
 | `drawer.spent()`, `drawer.unspent()` | Counts of bits, which add up to `drawer.yield().bits`. |
-| `push(symbols)`, `finish()`, `reset()`, `take_back(count)`, `warnings()`, `halted()`, `yield()` | As for an extractor. |
+| `push(symbols)`, `finish()`, `reset()`, `take_back(count)`, `warnings()`, `halted()`, `yield()` | As for an extractor, but see below for a reset after a halt. |
 
 On average a request spends under two bits more than the base-2 logarithm of its number of outcomes,
 so ask for several numbers at once if you can. Given the bits, a shuffle of 10,000 items takes about
@@ -113,13 +113,14 @@ A reset that lifts a halt throws away the unspent bits, which count as spent, an
 request that ran short. So only what you roll after that reset decides the later answers. Any other
 reset keeps both.
 
-### A few rolls decide each answer
+### A few rolls decide the first answers
 The bits aren't mixed, so an answer doesn't rest on all your rolls, and rolling more doesn't change
 that. With the defaults, **the first answers rest on the last few rolls of the first block.** Those
-are the rolls just before your first finish, or those up to the 256th if you roll more than that.
-Later answers work back through that block, and then start at the end of the next. With `:peres`,
-the first answers rest on the block's first few rolls instead. Under `:markov`, they rest on the
-last or first few of the rolls that followed its lowest face.
+are the rolls just before your first finish, or those just up to the 256th if you roll more than
+that. Later answers reach further back into that block until its bits run out, and the next block's
+first answers again rest on its last few rolls. So do the first answers after a halt. With `:peres`,
+it's a block's first few rolls instead. Under `:markov`, it's the last or first few of the rolls
+that followed the block's lowest face.
 
 So **a run that's too short for a warning can decide them.** After 44 fair rolls, a 2, five 1s and a
 finish, A and B won a pick of 2 from A to H in all of 1,000 raffles, and none had a warning. A fair
@@ -218,8 +219,9 @@ It takes back all that you ask for, or changes nothing and fails with `TooFarBac
 - **The symbol that tripped a check,** which is final too, since only a reset lifts a halt. Those
   that were fed after it can be taken back.
 - **The end of every 10,000th waiting block,** not counting a block that just repeats the one
-  before. So a stuck key's blocks count as one, however many it fills. That many only wait if each
-  shows a single symbol, as 1, 1, 2, 2 does in blocks of 2, and keeping them all would fill the memory.
+  before. So a stuck key's blocks count as one, however many it fills. So many only wait if block
+  after block shows a single symbol, as 1, 1, 2, 2 does in blocks of 2, and keeping them all would
+  fill the memory.
 
 Only use it to make the record match what was rolled. Taking back real rolls and rolling again can
 bias the bits, even if you don't look at them, since whether it's refused depends on the rolls.
@@ -276,7 +278,7 @@ Only counts in whole blocks can halt the output, because halting on the symbols'
 bias the bits. So the bits of a source that sticks briefly and recovers are still given out. So are
 those of a source that sticks shortly before a `finish`, or near the end of what you give `extract`.
 Such bits can be far from even, and there's only a warning if the run reaches `warn_run`. A much
-shorter one can decide a raffle, as "A few rolls decide each answer" explains above.
+shorter one can decide a raffle, as "A few rolls decide the first answers" explains above.
 
 ## What's proved
 These hold for both methods and both declarations, with any symbols, block size and limits.
