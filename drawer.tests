@@ -64,6 +64,18 @@ test "with nothing fed, a number says how many bits it needs" {
 expect "{Impossible.empty_range(6, 1)}"
   == "impossible request: the low end 6 is above the high end 1"
 
+test "with nothing fed, finishes and resets succeed and leave nothing" {
+  var drawer = Drawer(:independent)
+  drawer.finish()
+  drawer.reset()
+  drawer.finish()
+  expect drawer.yield() == Yield {} and drawer.spent() == 0 and drawer.unspent() == 0
+  expect drawer.number(7, 7) == 7
+  expect drawer.number(1, 6) fails Shortage { needed: 3 }
+  expect refusal_of(() => drawer.take_back(1)) is some(refusal)
+    and "{refusal}" == "can't take back 1: the most is 0"
+}
+
 test "a request never finishes the input" {
   var drawer = Drawer(:independent)
   drawer.push(twelve)
@@ -169,6 +181,20 @@ test "the raffle in README.md" {
   expect drawer.spent() == 10
 }
 
+test "the raffle has other winners by Peres's method, and from a Markov source" {
+  (dependence, method, rounds, bits, winners) = each(
+    (Dependence.independent, fairbits.Method.peres, 1, 15, ['G', 'F']),
+    (:markov, :rank, 3, 30, ['H', 'F']),
+  )
+
+  var drawer = Drawer(dependence, Options { method })
+  for _ in 0..rounds { drawer.push(twelve) }
+  drawer.finish()
+  expect drawer.yield().bits == bits
+  expect drawer.pick(2, "ABCDEFGH".char_list()) == winners
+  expect drawer.spent() == 6 and drawer.unspent() == bits - 6
+}
+
 test "a die that failed doesn't pick the winners once it's mended" {
   entrants = "ABCDEFGH".char_list()
   var drawer = finished(twelve + List.filled(88, 1))
@@ -185,6 +211,17 @@ test "a die that failed doesn't pick the winners once it's mended" {
   drawer.finish()
   expect drawer.pick(2, entrants) == ['B', 'G']
   expect drawer.spent() == 67 and drawer.unspent() == 12
+}
+
+test "a second reset keeps the bits that came after the halt" {
+  var drawer = finished(twelve)
+  expect drawer.push(List.filled(256, 6)) fails Halted { .. }
+  drawer.reset()
+  drawer.push(twelve)
+  drawer.finish()
+  drawer.reset()
+  expect drawer.pick(2, "ABCDEFGH".char_list()) == ['B', 'G']
+  expect drawer.spent() == 24 and drawer.unspent() == 12
 }
 
 test "a request that ran short starts afresh after a reset, but only if that lifted a halt" {
@@ -256,6 +293,32 @@ test "a request that ran short carries on past a correction" {
   drawer.take_back(2)
   drawer.give("1")
   expect drawer.number(1, 6) == 1 + 0b11101 % 6
+}
+
+test "taking back what was fed after a halt leaves the halt" {
+  var drawer = Drawer(:independent)
+  halted = halt_of(() => drawer.push(List.filled(256, 6))) else panic("it halts")
+  expect "{halted}"
+    == "output halted after 256 symbols: the source showed 6 for 256 symbols in a row"
+  expect halt_of(() => drawer.push([1, 2, 3])) == halted
+  expect halt_of(() => drawer.finish()) == halted
+  expect drawer.take_back(4) fails TooFarBack { count: 4, most: 3 }
+
+  drawer.take_back(3)
+  expect drawer.yield() == Yield { fed: 256, discarded: 256 }
+  expect drawer.reply(:number(1, 6)) == :halted(halted)
+}
+
+test "a stuck key's first block is out of reach if it's a 10,000th waiting block" {
+  var drawer = Drawer(:independent, Options { block_size: 2, limits: fairbits.Limits.never_halt() })
+  drawer.push(List.filled_by(19_998, at => 1 + at / 2 % 2))
+  drawer.push(List.filled(1000, 6))
+  expect drawer.take_back(1000) fails TooFarBack { count: 1000, most: 998 }
+
+  drawer.take_back(998)
+  expect drawer.yield() == Yield { fed: 20_000, waiting: 20_000 }
+  expect drawer.warnings().map(warning => "{warning}")
+    == ["the source repeated a cycle of 4 for 19998 symbols"]
 }
 
 test "how much can be taken back doesn't depend on what has been asked for" {
