@@ -9,13 +9,13 @@ pub module
 
 part proofs/checkpoints
 
-import ./backlog { Backlog }
 import ./blocks
 import ./drawer
 import ./health { Monitor }
+import ./history { History, promised_symbols }
 import ./proofs/ledger { Ledger, joined, settling_moves_the_waiting }
 import ./purse
-import ./tape { Tape }
+import ./tape
 
 pub type Dependence = blocks.Dependence
 pub type Method = blocks.Method
@@ -27,9 +27,6 @@ pub type Warning = health.Warning
 pub type Drawer = drawer.Drawer
 pub type Impossible = drawer.Impossible
 pub type Shortage = purse.Shortage
-
-// Making a checkpoint for each small block would slow every push down.
-const checkpoint_spacing = 256
 
 // One symbol has no order to draw on.
 pub type BlockSize = Int where it >= 2
@@ -70,14 +67,12 @@ TooFarBack is Shown {
   fn text(self) -> Text { "can't take back {@count}: the most is {@most}" }
 }
 
-// An extractor's state between two blocks, and the symbols of the blocks that have ended since.
-type Checkpoint {
+// What an extractor was between two blocks. Its monitor is marked at the same time.
+internal type Checkpoint {
   mark: health.Mark,
   held: List<Bool>,
-  backlog: Backlog,
-  yield: Yield,
+  pub readonly yield: Yield,
   ledger: ProofOnly<Ledger>,
-  since: Tape = Tape(),
 }
   claim @yield.fed == @yield.used + @yield.waiting + @yield.discarded
 
@@ -91,12 +86,7 @@ pub type Extractor {
   monitor: Monitor,
   block: List<Int> = [],
   held: List<Bool> = [],
-  backlog: Backlog = Backlog(),
-  // Taking back goes back to this, and feeds in the symbols that stay. If there's none, the next
-  // symbol makes one.
-  checkpoint: Checkpoint? = none,
-  // How many of the symbols fed can no longer be taken back.
-  final: Size = 0,
+  history: History = History(0),
   pub readonly halted: Halted? = none,
   pub readonly yield: Yield = Yield {},
   // Proofs keep the whole history here. It takes no room when the program runs.
@@ -166,21 +156,21 @@ pub fn Extractor.push(edit self, symbols: [Int], edit bits: List<Bool>) fails Ha
     ledger.sticking_trips(old @ledger, symbols, symbols[0])
   }
 
-  // It can be taken back unless it uses symbols, trips a check or reaches a cutoff.
+  // It can be taken back unless it uses symbols, trips a check or fills the history.
   claim if (old self).follows_ledger() {
-    if @is_quiet_since(old self) {
+    if @keeps_reach_of(old self) {
       @reach() == (old self).reach() + symbols.size and @ledger_before(symbols.size) == old @ledger
     } else {
       @reach() < symbols.size
     }
   }
 
-  // There's no cutoff until over 10,000 symbols are waiting, nor in a stuck run that began by then.
+  // The history doesn't fill while few symbols are waiting, nor in a stuck run that began by then.
   claim if (old self).follows_ledger()
       and @yield.used == old @yield.used
       and @halted == old @halted {
-    if @yield.waiting <= 10_000 or (is_stuck and old @yield.waiting <= 10_000) {
-      @is_quiet_since(old self)
+    if @yield.waiting <= promised_symbols or (is_stuck and old @yield.waiting <= promised_symbols) {
+      @keeps_reach_of(old self)
     }
   }
 
@@ -200,17 +190,18 @@ pub fn Extractor.push(edit self, symbols: [Int], edit bits: List<Bool>) fails Ha
     invariant if @halted is none { @yield.discarded == old @yield.discarded }
     invariant @yield.used >= old @yield.used and (old @halted is none or @halted == old @halted)
     invariant if (old self).follows_ledger() {
-      if @is_quiet_since(old self) {
-        @final == old @final and (@halted is not none or @extends(old self, symbols[..at]))
+      if @keeps_reach_of(old self) {
+        @history.out_of_reach == old @history.out_of_reach
+          and (@halted is not none or @extends(old self, symbols[..at]))
       } else {
-        @final > old @yield.fed
+        @history.out_of_reach > old @yield.fed
       }
     }
 
     invariant if (old self).follows_ledger()
         and @yield.used == old @yield.used
         and @halted == old @halted {
-      old @backlog.count <= @backlog.count
+      old @history.waiting.count <= @history.waiting.count
         and if is_stuck { @has_counted_stuck(old self, symbols.first() else 0) }
     }
 
@@ -258,7 +249,7 @@ pub fn Extractor.finish(edit self, edit bits: List<Bool>) fails Halted {
   }
 
   if @halted is none {
-    @make_final()
+    @history = History(@yield.fed)
     @end_block(edit bits)
   }
 
@@ -295,7 +286,7 @@ pub fn Extractor.reset(edit self) {
   @discard_waiting()
   @monitor = Monitor(@options.limits)
   @halted = none
-  @make_final()
+  @history = History(@yield.fed)
 }
 
 // Takes back the last `count` symbols as though they'd never been fed, or fails and changes
@@ -320,16 +311,16 @@ pub fn Extractor.take_back(edit self, count: Size) fails TooFarBack {
 
   // No bit that was given out is ever waiting again.
   claim if (old self).follows_ledger() {
-    (old self).is_quiet_since(self) and @ledger.bits() == (old @ledger).bits()
+    (old self).keeps_reach_of(self) and @ledger.bits() == (old @ledger).bits()
   }
 
-  most = @yield.fed - @final
+  most = @yield.fed - @history.out_of_reach
   if count > most { fail TooFarBack { count, most } }
   if count == 0 { return }
 
   if @halted is none {
     proof if @follows_ledger() {
-      ledger.quiet_symbols_can_go(@rewound().ledger, @since(), count)
+      ledger.symbols_in_reach_can_go(@rewound().ledger, @since(), count)
     }
 
     @replay(count)
@@ -348,15 +339,11 @@ fn Extractor.replay(edit self, count: Size) {
   proved require @halted is none
   claim if is_sound { @has_replayed(start, all[..all.size - count]) }
 
-  var checkpoint = @checkpoint.take() else panic("symbols that aren't final have a checkpoint")
-  checkpoint.since.extend(@block)
-  since = take checkpoint.since
+  (checkpoint, since) = @history.rewind(@block)
   @block.clear()
   @monitor.rewind(take checkpoint.mark)
   @held = take checkpoint.held
-  @backlog = checkpoint.backlog
   @yield = checkpoint.yield
-  @final = @yield.fed
   @ledger = checkpoint.ledger
   prove if is_sound { @is_in_step() }
 
@@ -385,12 +372,6 @@ fn Extractor.replay(edit self, count: Size) {
   }
 }
 
-// Puts all the symbols so far out of reach, and out of any later replay.
-fn Extractor.make_final(edit self) {
-  @final = @yield.fed
-  @checkpoint = none
-}
-
 fn Extractor.feed(edit self, symbol: Int, edit bits: List<Bool>) {
   claim identical(
     after_one(Stream { extractor: old self, bits: old bits }, symbol),
@@ -402,19 +383,15 @@ fn Extractor.feed(edit self, symbol: Int, edit bits: List<Bool>) {
       and gave(old @ledger, @ledger, old bits, bits)
   }
 
+  claim if (old self).follows_ledger() { @has_counted_waiting() }
   claim if (old self).is_recording() { @has_recorded(old self, symbol) }
   claim if (old self).follows_ledger() { @follows_ledger() } by {
     recording_allows_replay(old self, self, symbol)
   }
 
-  if @checkpoint is none and @halted is none {
-    @checkpoint = Checkpoint {
-      mark: @monitor.mark(),
-      held: @held,
-      backlog: @backlog,
-      yield: @yield,
-      ledger: @ledger,
-    }
+  if @history.recording is none and @halted is none {
+    mark = @monitor.mark()
+    @history.start_recording(Checkpoint { mark, held: @held, yield: @yield, ledger: @ledger })
   }
 
   @ledger = proof_only(Ledger { ..@ledger, open: @ledger.open + [symbol] })
@@ -443,32 +420,19 @@ fn Extractor.end_block(edit self, edit bits: List<Bool>) {
   if @monitor.check(@block) is some(cause) {
     @discard_waiting()
     @halted = Halted { cause, after: @yield.fed }
-    @make_final()
+    @history = History(@yield.fed)
     return
   }
 
   // A constant block has no bits, and is no sign of life.
+  used_before = @yield.used
   if not health.is_constant(@block) {
-    // Bits that are out can't be recalled, so using any symbols is final.
-    if @yield.waiting > @block.size { @final = @yield.fed }
     @release(edit bits)
     @held = blocks.bits_of(@block, @dependence, @options.method)
   }
 
-  if @backlog.add(@block) { @final = @yield.fed }
-  @record_block()
+  @history.add_block(@block, @yield.fed, has_used_symbols: @yield.used > used_before)
   @block.clear()
-}
-
-// Adds the block that has ended to the checkpoint, or drops an old one that's no longer needed.
-fn Extractor.record_block(edit self) {
-  edit checkpoint = @checkpoint else return
-  age = checkpoint.since.size + @block.size
-  if @final == @yield.fed and age >= checkpoint_spacing {
-    @checkpoint = none
-  } else {
-    checkpoint.since.extend(@block)
-  }
 }
 
 // Gives out the held bits, which came from the symbols that are waiting ahead of this block.
@@ -478,7 +442,6 @@ fn Extractor.release(edit self, edit bits: List<Bool>) {
   @yield.used += @yield.waiting - @block.size
   @yield.waiting = @block.size
   @held.clear()
-  @backlog = Backlog()
 }
 
 fn Extractor.discard_waiting(edit self) {
@@ -486,7 +449,6 @@ fn Extractor.discard_waiting(edit self) {
   @yield.waiting = 0
   @block.clear()
   @held.clear()
-  @backlog = Backlog()
 }
 
 pub data Extraction { bits: List<Bool>, yield: Yield, warnings: List<Warning> }
@@ -550,13 +512,14 @@ fn byte_of(bits: [Bool]) -> u8 {
 pub spec fn Extractor.follows_ledger(self) -> Bool { @is_in_step() and @can_replay() }
 
 // How many symbols can be taken back.
-pub spec fn Extractor.reach(self) -> Int { @yield.fed - @final }
+pub spec fn Extractor.reach(self) -> Int { @yield.fed - @history.out_of_reach }
 
-// Whether it has used no symbols, tripped no check and reached no cutoff since it was `earlier`.
-pub spec fn Extractor.is_quiet_since(self, earlier: Extractor) -> Bool {
+// Whether it has kept in reach all that was fed since it was `earlier`: it has used no symbols,
+// tripped no check and not filled its history.
+pub spec fn Extractor.keeps_reach_of(self, earlier: Extractor) -> Bool {
   @yield.used == earlier.yield.used
     and @halted == earlier.halted
-    and @backlog.cutoffs() == earlier.backlog.cutoffs()
+    and @history.waiting.times_full() == earlier.history.waiting.times_full()
 }
 
 // Whether its state and figures are those that its ledger gives.
@@ -571,7 +534,6 @@ spec fn Extractor.has_ledger_so_far(self) -> Bool {
     and (@halted is not none) == @ledger.is_halted
     and @block == (if @ledger.is_halted { [] } else { @ledger.open })
     and @held == @ledger.held()
-    and @backlog.has_counted(@ledger.waiting())
     and @yield.fed == @ledger.symbols().size
     and @yield.used == joined(@ledger.used()).size
     and @yield.waiting == joined(@ledger.waiting()).size + @block.size

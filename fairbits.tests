@@ -807,11 +807,11 @@ test "what's kept for taking back doesn't grow, even if the source sticks or cyc
   options = Options { block_size: each(4, 256), limits: Limits.never_halt() }
   var extractor = Extractor(each(Dependence.all), options), bits = List<Bool>()
   extractor.push(rolls(1, [1.0; 6], 600) + rest, edit bits)
-  expect extractor.checkpoint is some(kept) and kept.since.runs.size <= 256
+  expect extractor.history.recording is some(kept) and kept.blocks.runs.size <= 256
 }
 
 // How many runs of symbols it keeps for taking back.
-fn Extractor.kept(self) -> Size { @checkpoint?.since.runs.size else 0 }
+fn Extractor.kept(self) -> Size { @history.recording?.blocks.runs.size else 0 }
 
 test "a short cycle of constant blocks doesn't fill the memory" {
   var extractor = Extractor(:independent, Options { block_size: 2 }), bits = List<Bool>()

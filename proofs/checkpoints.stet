@@ -12,49 +12,59 @@ internal spec fn Extractor.ledger_before(self, count: Int) -> Ledger {
 
 spec fn Extractor.can_replay(self) -> Bool {
   @is_recording()
+    and @has_counted_waiting()
     and if @halted is none {
       @rewound().is_in_step()
+        and @rewound().has_counted_waiting()
         and @ledger == @rewound().ledger.after_push(@since())
-        and @reach() == @rewound().ledger.quiet_run(@since())
+        and @reach() == @rewound().ledger.reach_after(@since())
     }
+}
+
+spec fn Extractor.has_counted_waiting(self) -> Bool {
+  @history.waiting.has_counted(@ledger.waiting())
 }
 
 // Whether it has recorded every symbol that a replay would need.
 spec fn Extractor.is_recording(self) -> Bool {
-  if @halted is some(halted) { return @checkpoint is none and @final == halted.after }
+  if @halted is some(halted) {
+    return @history.recording is none and @history.out_of_reach == halted.after
+  }
+
   start = @rewound()
   @yield.fed == start.yield.fed + @since().size
-    and start.yield.fed <= @final <= @yield.fed
-    and (@checkpoint is not none or @block.size == 0)
+    and start.yield.fed <= @history.out_of_reach <= @yield.fed
+    and (@history.recording is not none or @block.size == 0)
     and (@held.size == 0 or @yield.waiting > @block.size)
     and (start.held.size == 0 or start.yield.waiting > 0)
-    and 2 * @backlog.count <= @yield.waiting - @block.size
-    and 2 * start.backlog.count <= start.yield.waiting
+    and 2 * @history.waiting.count <= @yield.waiting - @block.size
+    and 2 * start.history.waiting.count <= start.yield.waiting
 }
 
 // What it was at its checkpoint, and the symbols that it has been fed since.
 spec fn Extractor.rewound(self) -> Extractor {
-  saved = @checkpoint else return self
+  recording = @history.recording else return self
+  saved = recording.checkpoint
   Extractor {
     dependence: @dependence,
     options: @options,
     monitor: @monitor.rewound(saved.mark),
     held: saved.held,
-    backlog: saved.backlog,
-    final: saved.yield.fed,
+    history: @history.rewound(),
     yield: saved.yield,
     ledger: saved.ledger,
   }
 }
 
 spec fn Extractor.since(self) -> [Int] {
-  if @checkpoint is some(saved) { saved.since.symbols() + @block } else { [] }
+  if @history.recording is some(recording) { recording.blocks.symbols() + @block } else { [] }
 }
 
 // Whether it has the checkpoint that it had `earlier`, and has recorded these symbols too.
 spec fn Extractor.extends(self, earlier: Extractor, symbols: [Int]) -> Bool {
   @rewound().ledger == earlier.rewound().ledger
     and (@rewound().is_in_step() or not earlier.rewound().is_in_step())
+    and identical(@rewound().history.waiting, earlier.rewound().history.waiting)
     and @since() == earlier.since() + symbols
 }
 
@@ -62,9 +72,10 @@ spec fn Extractor.extends(self, earlier: Extractor, symbols: [Int]) -> Bool {
 spec fn Extractor.has_recorded(self, earlier: Extractor, symbol: Int) -> Bool {
   @is_recording()
     and @yield.fed == earlier.yield.fed + 1
-    and @final == (if @is_quiet_since(earlier) { earlier.final } else { @yield.fed })
-    and (@yield.bits == earlier.yield.bits or not @is_quiet_since(earlier))
-    and (@checkpoint is none or @extends(earlier, [symbol]))
+    and @history.out_of_reach
+      == (if @keeps_reach_of(earlier) { earlier.history.out_of_reach } else { @yield.fed })
+    and (@yield.bits == earlier.yield.bits or not @keeps_reach_of(earlier))
+    and (@history.recording is none or @extends(earlier, [symbol]))
 }
 
 // Whether it's as `start` would be after these symbols.
@@ -72,7 +83,7 @@ spec fn Extractor.has_replayed(self, start: Extractor, symbols: [Int]) -> Bool {
   @follows_ledger()
     and @ledger == start.ledger.after_push(symbols)
     and @yield.fed == start.yield.fed + symbols.size
-    and @reach() == start.ledger.quiet_run(symbols)
+    and @reach() == start.ledger.reach_after(symbols)
     and (@halted is not none or @has_checkpoint_in(start.ledger, symbols))
 }
 
@@ -85,19 +96,20 @@ spec fn Extractor.has_checkpoint_in(self, start: Ledger, symbols: [Int]) -> Bool
 // Whether a source that has been stuck since `earlier` has added at most two blocks to the count:
 // the one in which it stuck, and the first that it filled.
 spec fn Extractor.has_counted_stuck(self, earlier: Extractor, stuck: Int) -> Bool {
-  added = @backlog.count - earlier.backlog.count
+  added = @history.waiting.count - earlier.history.waiting.count
   added == 0
     or ((every symbol in @block { symbol == stuck })
-      and (added == 1 or (added == 2 and @backlog.is_stuck_on(stuck))))
+      and (added == 1 or (added == 2 and @history.waiting.is_stuck_on(stuck))))
 }
 
 proof fn recording_allows_replay(earlier: Extractor, later: Extractor, symbol: Int) {
-  require earlier.follows_ledger(), later.is_in_step(), later.has_recorded(earlier, symbol)
+  require earlier.follows_ledger(), later.is_in_step(), later.has_counted_waiting()
+  require later.has_recorded(earlier, symbol)
   require later.ledger == earlier.ledger.after_symbol(symbol)
   require earlier.ledger.bits().is_prefix_of(later.ledger.bits())
   claim later.can_replay()
 
   if later.halted is none {
-    prove later.is_quiet_since(earlier) == later.ledger.is_quiet_since(earlier.ledger)
+    prove later.keeps_reach_of(earlier) == later.ledger.keeps_reach_of(earlier.ledger)
   }
 }

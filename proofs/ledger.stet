@@ -1,10 +1,10 @@
 // What an Extractor is proved to do. A ledger keeps every symbol that has been fed in, in blocks,
 // and says which of those blocks were used. It calls none of the Extractor's code.
 
-import ../backlog { cutoffs_in }
 import ../blocks { Dependence, Method }
 import ../fairbits { Halted, Options }
 import ../health
+import ../history { times_full }
 import ./lists { picked }
 
 pub spec data Ledger {
@@ -61,21 +61,22 @@ pub spec fn Ledger.without_open(self, count: Int) -> Ledger {
   if 0 <= count <= @open.size { Ledger { ..self, open: @open[..@open.size - count] } } else { self }
 }
 
-// How many of the last symbols of a push would use none, give no bits, trip no check and reach no
-// cutoff.
-pub spec fn Ledger.quiet_run(self, symbols: [Int]) -> Int {
+// How many of the last symbols of a push would be in reach after it.
+pub spec fn Ledger.reach_after(self, symbols: [Int]) -> Int {
   claim 0 <= result <= symbols.size
 
   if symbols.size == 0 { return 0 }
   rest = symbols[..symbols.size - 1]
-  if @after_push(symbols).is_quiet_since(@after_push(rest)) { @quiet_run(rest) + 1 } else { 0 }
+  if @after_push(symbols).keeps_reach_of(@after_push(rest)) { @reach_after(rest) + 1 } else { 0 }
 }
 
-pub spec fn Ledger.is_quiet_since(self, earlier: Ledger) -> Bool {
+// Whether it has used no symbols, given no bits, tripped no check and not filled the history since
+// it was `earlier`.
+pub spec fn Ledger.keeps_reach_of(self, earlier: Ledger) -> Bool {
   joined(@used()).size == joined(earlier.used()).size
     and @bits() == earlier.bits()
     and @is_halted == earlier.is_halted
-    and cutoffs_in(@waiting()) == cutoffs_in(earlier.waiting())
+    and times_full(@waiting()) == times_full(earlier.waiting())
 }
 
 // A block that trips a check is discarded with those that were waiting. Otherwise it waits in its
@@ -147,16 +148,16 @@ pub proof fn pushing_forgets_nothing(ledger: Ledger, symbols: [Int]) {
   }
 }
 
-// Leaving off some of a push's quiet run takes away no bits, and lifts no halt.
-pub proof fn quiet_symbols_can_go(ledger: Ledger, symbols: [Int], count: Int) {
-  require 0 <= count <= ledger.quiet_run(symbols)
+// Leaving off symbols that are in reach takes away no bits, and lifts no halt.
+pub proof fn symbols_in_reach_can_go(ledger: Ledger, symbols: [Int], count: Int) {
+  require 0 <= count <= ledger.reach_after(symbols)
 
   spec kept = symbols[..symbols.size - count]
-  claim ledger.after_push(symbols).is_quiet_since(ledger.after_push(kept))
-  claim ledger.quiet_run(kept) == ledger.quiet_run(symbols) - count
+  claim ledger.after_push(symbols).keeps_reach_of(ledger.after_push(kept))
+  claim ledger.reach_after(kept) == ledger.reach_after(symbols) - count
 
   if count > 0 {
-    quiet_symbols_can_go(ledger, symbols[..symbols.size - 1], count - 1)
+    symbols_in_reach_can_go(ledger, symbols[..symbols.size - 1], count - 1)
   }
 }
 
