@@ -4,19 +4,63 @@
 // A symbol is any Int. If the source is what you declare it to be, then for a given number of
 // symbols, all outputs of the same length are exactly equally likely. Nothing here can confirm that
 // declaration, and the bits aren't claimed to be fit for cryptography.
+//
+// There are three ways in:
+// - `extract`, below, turns a whole input into bits.
+// - An `Extractor`, in extractor.stet, does that for a stream, and can take back a slip.
+// - A `Drawer`, in drawer.stet, keeps a stream's bits, and answers requests with them.
+//
+// `take_bytes`, in packing.stet, packs bits into bytes.
 
 pub module
 
-part proofs/checkpoints
+part packing
 
 import ./blocks
 import ./drawer
-import ./health { Monitor }
-import ./history { History, promised_symbols }
-import ./proofs/ledger { Ledger, joined, settling_moves_the_waiting }
+import ./extractor
+import ./health
+import ./proofs/ledger { Ledger }
 import ./purse
-import ./tape
 
+pub data Extraction { bits: List<Bool>, yield: Yield, warnings: List<Warning> }
+
+// Extracts the bits of a whole input at once. It gives none if a check trips.
+pub fn extract(symbols: [Int], dependence: Dependence, options: Options = Options {}) -> Extraction
+    fails Halted {
+  // A constant source gives no bits.
+  claim if succeeds and symbols.all(symbol => symbol == symbols[0]) { result.bits.is_empty() }
+
+  // Every symbol is used.
+  claim if succeeds {
+    result.yield == Yield { fed: symbols.size, used: symbols.size, bits: result.bits.size }
+  }
+
+  // It's a push and a finish, and only fails if they trip a check.
+  spec expected = Ledger { dependence, options }.after_push(symbols).after_finish()
+  claim fails == expected.is_halted
+  claim if fails Halted(reported) { expected.explains(reported) }
+  claim if succeeds { result.bits == expected.bits() }
+  claim if succeeds {
+    health.reports_window(result.warnings, expected.checked(), options.limits)
+  }
+
+  claim if succeeds { health.reports_run(result.warnings, symbols, options.limits) } by {
+    ledger.pushing_forgets_nothing(Ledger { dependence, options }, symbols)
+    ledger.ending_moves_blocks(Ledger { dependence, options }.after_push(symbols))
+  }
+
+  var extractor = Extractor(dependence, options), bits = List<Bool>()
+  prove extractor.holds_only(symbols.first() else 0)
+  extractor.push(symbols, edit bits)
+  extractor.finish(edit bits)
+  Extraction { bits, yield: extractor.yield, warnings: extractor.warnings() }
+}
+
+pub type Extractor = extractor.Extractor
+pub type Drawer = drawer.Drawer
+pub type Impossible = drawer.Impossible
+pub type Shortage = purse.Shortage
 pub type Dependence = blocks.Dependence
 pub type Method = blocks.Method
 pub type Limits = health.Limits
@@ -24,9 +68,6 @@ pub type Length = health.Length
 pub type Percent = health.Percent
 pub type Direction = health.Direction
 pub type Warning = health.Warning
-pub type Drawer = drawer.Drawer
-pub type Impossible = drawer.Impossible
-pub type Shortage = purse.Shortage
 
 // One symbol has no order to draw on.
 pub type BlockSize = Int where it >= 2
@@ -65,514 +106,4 @@ pub data TooFarBack { count: Size, most: Size }
 
 TooFarBack is Shown {
   fn text(self) -> Text { "can't take back {@count}: the most is {@most}" }
-}
-
-// What an extractor was between two blocks. Its monitor is marked at the same time.
-internal type Checkpoint {
-  mark: health.Mark,
-  held: List<Bool>,
-  pub readonly yield: Yield,
-  ledger: ProofOnly<Ledger>,
-}
-  claim @yield.fed == @yield.used + @yield.waiting + @yield.discarded
-
-// Turns a stream of symbols into bits, a block at a time.
-//
-// A source can die partway through a block, and the health checks only see that in the blocks that
-// follow. So a block's bits are held back until a later block shows that the source is still alive.
-pub type Extractor {
-  dependence: Dependence,
-  options: Options,
-  monitor: Monitor,
-  block: List<Int> = [],
-  held: List<Bool> = [],
-  history: History = History(0),
-  pub readonly halted: Halted? = none,
-  pub readonly yield: Yield = Yield {},
-  // Proofs keep the whole history here. It takes no room when the program runs.
-  internal readonly ledger: ProofOnly<Ledger>,
-}
-  // Every symbol is accounted for.
-  claim @yield.fed == @yield.used + @yield.waiting + @yield.discarded
-  claim @block.size <= @yield.waiting
-  claim if @halted is not none { @yield.waiting == 0 }
-
-  // It does just what its ledger says, whatever is called and in whatever order. proved.stet shows
-  // that what a ledger gives is fair.
-  claim every pub method {
-    if (old self).follows_ledger() { @follows_ledger() }
-  }
-
-  // Nothing but a reset lifts a halt, and no bits are given out until then.
-  claim every pub method except [reset] {
-    if old @halted is not none { @halted == old @halted and @yield.bits == old @yield.bits }
-  }
-
-pub fn Extractor.new(dependence: Dependence, options: Options = Options {}) -> Extractor {
-  claim result.halted is none and result.yield == Yield {}
-  claim every symbol: Int { result.holds_only(symbol) }
-  claim result.reach() == 0
-  claim result.follows_ledger() and result.ledger == Ledger { dependence, options }
-
-  Extractor {
-    dependence,
-    options,
-    monitor: Monitor(options.limits),
-    ledger: proof_only(Ledger { dependence, options }),
-  }
-}
-
-// Feeds in the next symbols, and appends the bits that are ready. If a check trips partway, the
-// bits that were ready before then are still appended, and the remaining symbols are discarded.
-pub fn Extractor.push(edit self, symbols: [Int], edit bits: List<Bool>) fails Halted {
-  claim fails == (@halted is not none)
-  claim if fails Halted(reported) { reported == @halted }
-  claim if old @halted is not none { bits == old bits }
-  claim @yield.fed == old @yield.fed + symbols.size
-  claim if succeeds { @yield.discarded == old @yield.discarded }
-  claim was_appended(old bits, bits, @yield.bits - old @yield.bits)
-  claim every constant: Int {
-    if (old self).holds_only(constant) and symbols.all(symbol => symbol == constant) {
-      @holds_only(constant) and bits == old bits
-    }
-  }
-
-  // The bits are those of the blocks that were used.
-  claim if (old self).follows_ledger() {
-    @ledger == (old @ledger).after_push(symbols) and gave(old @ledger, @ledger, old bits, bits)
-  }
-
-  // Nothing is released from the block in which the source stuck, or from any after it. Only the
-  // whole blocks that were already waiting can be.
-  spec is_stuck = symbols.all(symbol => symbol == symbols[0])
-  spec sound = old @yield.used + old @yield.waiting - old @block.size
-  claim if is_stuck {
-    @yield.used <= sound and (bits == old bits or bits == old bits + old @held)
-  }
-
-  // If it stays stuck, a check trips.
-  spec patience = old @options.limits.halt_run + 2 * old @options.block_size
-  claim if (old self).follows_ledger() and is_stuck and symbols.size >= patience { fails } by {
-    ledger.sticking_trips(old @ledger, symbols, symbols[0])
-  }
-
-  // It can be taken back unless it uses symbols, trips a check or fills the history.
-  claim if (old self).follows_ledger() {
-    if @keeps_reach_of(old self) {
-      @reach() == (old self).reach() + symbols.size and @ledger_before(symbols.size) == old @ledger
-    } else {
-      @reach() < symbols.size
-    }
-  }
-
-  // The history doesn't fill while few symbols are waiting, nor in a stuck run that began by then.
-  claim if (old self).follows_ledger()
-      and @yield.used == old @yield.used
-      and @halted == old @halted {
-    if @yield.waiting <= promised_symbols or (is_stuck and old @yield.waiting <= promised_symbols) {
-      @keeps_reach_of(old self)
-    }
-  }
-
-  // A push does nothing but feed its symbols one at a time. proved.stet builds on this.
-  spec start = Stream { extractor: old self, bits: old bits }
-  claim identical(after_all(start, symbols), some(Stream { extractor: self, bits }))
-
-  for at, symbol in symbols {
-    invariant identical(after_all(start, symbols[..at]), some(Stream { extractor: self, bits }))
-    invariant if (old self).follows_ledger() {
-      @ledger == (old @ledger).after_push(symbols[..at])
-        and @follows_ledger()
-        and gave(old @ledger, @ledger, old bits, bits)
-    }
-
-    invariant @yield.fed == old @yield.fed + at
-    invariant if @halted is none { @yield.discarded == old @yield.discarded }
-    invariant @yield.used >= old @yield.used and (old @halted is none or @halted == old @halted)
-    invariant if (old self).follows_ledger() {
-      if @keeps_reach_of(old self) {
-        @history.out_of_reach == old @history.out_of_reach
-          and (@halted is not none or @extends(old self, symbols[..at]))
-      } else {
-        @history.out_of_reach > old @yield.fed
-      }
-    }
-
-    invariant if (old self).follows_ledger()
-        and @yield.used == old @yield.used
-        and @halted == old @halted {
-      old @history.waiting.count <= @history.waiting.count
-        and if is_stuck { @has_counted_stuck(old self, symbols.first() else 0) }
-    }
-
-    invariant if (old self).follows_ledger() and old @halted is not none {
-      @ledger == Ledger { ..old @ledger, open: (old @ledger).open + symbols[..at] }
-    }
-
-    invariant if is_stuck {
-      (@yield.used + @yield.waiting - @block.size == sound
-          and bits == old bits
-          and @held == old @held)
-        or (@yield.used <= sound
-          and (bits == old bits or bits == old bits + old @held)
-          and @block.all(each => each == symbols[0]))
-    }
-
-    @feed(symbol, edit bits)
-  }
-
-  if @halted is some(halted) { fail halted }
-}
-
-// Ends the input, and appends the bits of the symbols that were waiting. What's pushed next starts
-// a new block. Choose when to finish without looking at the symbols, or the choice biases the bits.
-pub fn Extractor.finish(edit self, edit bits: List<Bool>) fails Halted {
-  claim fails == (@halted is not none)
-  claim if fails Halted(reported) { reported == @halted }
-  claim if fails { bits == old bits } else { @yield.waiting == 0 }
-  claim @yield.fed == old @yield.fed
-  claim if old @halted is none { @reach() == 0 }
-  claim if succeeds { @yield.discarded == old @yield.discarded }
-  claim was_appended(old bits, bits, @yield.bits - old @yield.bits)
-  claim every constant: Int {
-    if (old self).holds_only(constant) { @holds_only(constant) and bits == old bits }
-  }
-
-  // The bits are those of the blocks that were used, and the checks keep their counts.
-  claim if (old self).follows_ledger() {
-    @ledger == (old @ledger).after_finish() and gave(old @ledger, @ledger, old bits, bits)
-  }
-
-  // The window that its last block falls in gets a warning if it's lopsided, even if it isn't full.
-  claim if (old self).follows_ledger() and succeeds {
-    health.reports_window(@warnings(), @ledger.checked(), @options.limits)
-  }
-
-  if @halted is none {
-    @history = History(@yield.fed)
-    @end_block(edit bits)
-  }
-
-  if @halted is some(halted) { fail halted }
-  @monitor.finish()
-  proof settling_moves_the_waiting(@ledger, true)
-  @ledger = proof_only(@ledger.settled(true))
-  @release(edit bits)
-}
-
-// The latest warning of each kind since the last reset. Warnings don't change the output. Some
-// depend on the symbols' order, so dropping bits because of one slightly biases those that you
-// keep.
-pub fn Extractor.warnings(self) -> List<Warning> {
-  // A source that's stuck gets a warning, if it hasn't tripped a check.
-  claim if @follows_ledger() and @halted is none {
-    health.reports_run(result, @ledger.since_reset(), @options.limits)
-  }
-
-  @monitor.warnings()
-}
-
-// Lifts a halt, discards the symbols that were waiting and starts the health checks afresh. The
-// yield figures carry on.
-pub fn Extractor.reset(edit self) {
-  claim @halted is none and @warnings().is_empty() and @reach() == 0
-  claim @yield
-    == Yield { ..old @yield, waiting: 0, discarded: old @yield.discarded + old @yield.waiting }
-  claim every symbol: Int { @holds_only(symbol) }
-  claim @ledger == (old @ledger).after_reset() and @ledger.bits() == (old @ledger).bits()
-
-  proof settling_moves_the_waiting(@ledger.closed(), false)
-  @ledger = proof_only(@ledger.after_reset())
-  @discard_waiting()
-  @monitor = Monitor(@options.limits)
-  @halted = none
-  @history = History(@yield.fed)
-}
-
-// Takes back the last `count` symbols as though they'd never been fed, or fails and changes
-// nothing. It can't undo a finish, a reset, a halt or the use of any symbols. Nor can it reopen
-// every 10,000th waiting block, not counting those that repeat the one before. Only use it to
-// correct the record of what the source showed, since dropping real symbols biases the bits.
-pub fn Extractor.take_back(edit self, count: Size) fails TooFarBack {
-  claim fails == (count > (old self).reach())
-  claim if fails TooFarBack(refusal) {
-    refusal.count == count and refusal.most == (old self).reach()
-  }
-
-  claim if fails or count == 0 { identical(self, old self) }
-  claim if succeeds and (old self).follows_ledger() {
-    @ledger == (old self).ledger_before(count)
-      and @yield.fed == old @yield.fed - count
-      and @reach() == (old self).reach() - count
-      and every more in 0..=@reach() {
-        @ledger_before(more) == (old self).ledger_before(count + more)
-      }
-  }
-
-  // No bit that was given out is ever waiting again.
-  claim if (old self).follows_ledger() {
-    (old self).keeps_reach_of(self) and @ledger.bits() == (old @ledger).bits()
-  }
-
-  most = @yield.fed - @history.out_of_reach
-  if count > most { fail TooFarBack { count, most } }
-  if count == 0 { return }
-
-  if @halted is none {
-    proof if @follows_ledger() {
-      ledger.symbols_in_reach_can_go(@rewound().ledger, @since(), count)
-    }
-
-    @replay(count)
-  } else {
-    @ledger = proof_only(@ledger.without_open(count))
-    @yield.fed -= count
-    @yield.discarded -= count
-  }
-}
-
-// Goes back to the checkpoint, and feeds in all but the last `count` of the symbols since.
-fn Extractor.replay(edit self, count: Size) {
-  spec is_sound = (old self).follows_ledger() and count <= (old self).reach()
-  spec start = (old self).rewound()
-  spec all = (old self).since()
-  proved require @halted is none
-  claim if is_sound { @has_replayed(start, all[..all.size - count]) }
-
-  (checkpoint, since) = @history.rewind(@block)
-  @block.clear()
-  @monitor.rewind(take checkpoint.mark)
-  @held = take checkpoint.held
-  @yield = checkpoint.yield
-  @ledger = checkpoint.ledger
-  prove if is_sound { @is_in_step() }
-
-  // Any bits that come of this were given out the first time.
-  var repeated = List<Bool>(), left = since.size - count
-  for at, run in since.runs {
-    spec done = all.size - count - left
-
-    invariant if is_sound {
-      done == min(tape.symbols_of(since.runs[..at]).size, all.size - count)
-        and @has_replayed(start, all[..done])
-    }
-
-    proof tape.run_is_in_place(since.runs, at)
-    for again in 0..min(run.count, left) {
-      invariant if is_sound { @has_replayed(start, all[..done + again]) }
-
-      prove if is_sound {
-        all[..done + again + 1] == all[..done + again] + [run.symbol]
-      }
-
-      @feed(run.symbol, edit repeated)
-    }
-
-    left -= min(run.count, left)
-  }
-}
-
-fn Extractor.feed(edit self, symbol: Int, edit bits: List<Bool>) {
-  claim identical(
-    after_one(Stream { extractor: old self, bits: old bits }, symbol),
-    some(Stream { extractor: self, bits }),
-  )
-  claim if (old self).is_in_step() {
-    @ledger == (old @ledger).after_symbol(symbol)
-      and @is_in_step()
-      and gave(old @ledger, @ledger, old bits, bits)
-  }
-
-  claim if (old self).follows_ledger() { @has_counted_waiting() }
-  claim if (old self).is_recording() { @has_recorded(old self, symbol) }
-  claim if (old self).follows_ledger() { @follows_ledger() } by {
-    recording_allows_replay(old self, self, symbol)
-  }
-
-  if @history.recording is none and @halted is none {
-    mark = @monitor.mark()
-    @history.start_recording(Checkpoint { mark, held: @held, yield: @yield, ledger: @ledger })
-  }
-
-  @ledger = proof_only(Ledger { ..@ledger, open: @ledger.open + [symbol] })
-  @yield.fed += 1
-  if @halted is not none {
-    @yield.discarded += 1
-    return
-  }
-
-  @yield.waiting += 1
-  @monitor.watch(symbol)
-  @block.push(symbol)
-  if @block.size == @options.block_size { @end_block(edit bits) }
-}
-
-fn Extractor.end_block(edit self, edit bits: List<Bool>) {
-  claim @ledger == (old @ledger).after_block()
-  claim if (old self).has_ledger_so_far() and old @halted is none {
-    @is_in_step()
-      and gave(old @ledger, @ledger, old bits, bits)
-      and (@halted is not none or @monitor.has_judged_if_full())
-  }
-
-  proof ledger.ending_moves_blocks(@ledger)
-  @ledger = proof_only(@ledger.after_block())
-  if @monitor.check(@block) is some(cause) {
-    @discard_waiting()
-    @halted = Halted { cause, after: @yield.fed }
-    @history = History(@yield.fed)
-    return
-  }
-
-  // A constant block has no bits, and is no sign of life.
-  used_before = @yield.used
-  if not health.is_constant(@block) {
-    @release(edit bits)
-    @held = blocks.bits_of(@block, @dependence, @options.method)
-  }
-
-  @history.add_block(@block, @yield.fed, has_used_symbols: @yield.used > used_before)
-  @block.clear()
-}
-
-// Gives out the held bits, which came from the symbols that are waiting ahead of this block.
-fn Extractor.release(edit self, edit bits: List<Bool>) {
-  bits.extend(@held)
-  @yield.bits += @held.size
-  @yield.used += @yield.waiting - @block.size
-  @yield.waiting = @block.size
-  @held.clear()
-}
-
-fn Extractor.discard_waiting(edit self) {
-  @yield.discarded += @yield.waiting
-  @yield.waiting = 0
-  @block.clear()
-  @held.clear()
-}
-
-pub data Extraction { bits: List<Bool>, yield: Yield, warnings: List<Warning> }
-
-// Extracts the bits of a whole input at once. It gives none if a check trips.
-pub fn extract(symbols: [Int], dependence: Dependence, options: Options = Options {}) -> Extraction
-    fails Halted {
-  // A constant source gives no bits.
-  claim if succeeds and symbols.all(symbol => symbol == symbols[0]) { result.bits.is_empty() }
-
-  // Every symbol is used.
-  claim if succeeds {
-    result.yield == Yield { fed: symbols.size, used: symbols.size, bits: result.bits.size }
-  }
-
-  // It's a push and a finish, and only fails if they trip a check.
-  spec expected = Ledger { dependence, options }.after_push(symbols).after_finish()
-  claim fails == expected.is_halted
-  claim if fails Halted(reported) { expected.explains(reported) }
-  claim if succeeds { result.bits == expected.bits() }
-  claim if succeeds {
-    health.reports_window(result.warnings, expected.checked(), options.limits)
-  }
-
-  claim if succeeds { health.reports_run(result.warnings, symbols, options.limits) } by {
-    ledger.pushing_forgets_nothing(Ledger { dependence, options }, symbols)
-    ledger.ending_moves_blocks(Ledger { dependence, options }.after_push(symbols))
-  }
-
-  var extractor = Extractor(dependence, options), bits = List<Bool>()
-  prove extractor.holds_only(symbols.first() else 0)
-  extractor.push(symbols, edit bits)
-  extractor.finish(edit bits)
-  Extraction { bits, yield: extractor.yield, warnings: extractor.warnings() }
-}
-
-// Removes the bits that fill whole bytes, and returns those bytes with each one's first bit
-// highest. Up to seven bits stay behind for next time, since padding them would bias a byte.
-pub fn take_bytes(edit bits: List<Bool>) -> List<u8> {
-  // No bit is lost, repeated or made up.
-  claim result.size == (old bits).size / 8 and bits == (old bits)[8 * result.size..]
-  claim every at, byte in result { holds_bits(byte, (old bits)[8 * at..8 * at + 8]) }
-
-  bytes = List.filled_by(bits.size / 8, at => byte_of(bits[8 * at..8 * at + 8]))
-  bits.remove_range(0, 8 * bytes.size)
-  bytes
-}
-
-fn byte_of(bits: [Bool]) -> u8 {
-  claim holds_bits(result, bits)
-
-  var byte: u8 = 0
-  for at in 0..8 { byte |= u8(bits[at]) << (7 - at) }
-  byte
-}
-
-// The claims above are written in terms of these definitions, which are never compiled.
-
-// Whether the extractor's state and figures are those that its ledger gives, and would be again if
-// symbols were taken back.
-pub spec fn Extractor.follows_ledger(self) -> Bool { @is_in_step() and @can_replay() }
-
-// How many symbols can be taken back.
-pub spec fn Extractor.reach(self) -> Int { @yield.fed - @history.out_of_reach }
-
-// Whether it has kept in reach all that was fed since it was `earlier`: it has used no symbols,
-// tripped no check and not filled its history.
-pub spec fn Extractor.keeps_reach_of(self, earlier: Extractor) -> Bool {
-  @yield.used == earlier.yield.used
-    and @halted == earlier.halted
-    and @history.waiting.times_full() == earlier.history.waiting.times_full()
-}
-
-// Whether its state and figures are those that its ledger gives.
-spec fn Extractor.is_in_step(self) -> Bool {
-  @has_ledger_so_far() and @block.size < @options.block_size
-}
-
-// The same, but also when the block has just filled up.
-spec fn Extractor.has_ledger_so_far(self) -> Bool {
-  @dependence == @ledger.dependence
-    and @options == @ledger.options
-    and (@halted is not none) == @ledger.is_halted
-    and @block == (if @ledger.is_halted { [] } else { @ledger.open })
-    and @held == @ledger.held()
-    and @yield.fed == @ledger.symbols().size
-    and @yield.used == joined(@ledger.used()).size
-    and @yield.waiting == joined(@ledger.waiting()).size + @block.size
-    and @yield.bits == @ledger.bits().size
-    and (if @halted is some(halted) { @ledger.explains(halted) })
-    and (@ledger.is_halted or @monitor.has_counted(@ledger.checked(), @options.limits))
-    and (@ledger.is_halted or @monitor.has_watched(@ledger.since_reset()))
-}
-
-// Whether the bits that were appended are those that the later ledger has and the earlier lacks.
-spec fn gave(earlier: Ledger, later: Ledger, before: [Bool], after: [Bool]) -> Bool {
-  before.is_prefix_of(after) and later.bits() == earlier.bits() + after[before.size..]
-}
-
-// Whether all that's waiting came from a source that only shows `constant`.
-pub spec fn Extractor.holds_only(self, constant: Int) -> Bool {
-  @held.size == 0 and every symbol in @block { symbol == constant }
-}
-
-// Whether `after` is `before` with `count` more bits at its end.
-pub spec fn was_appended(before: [Bool], after: [Bool], count: Int) -> Bool {
-  before.is_prefix_of(after) and after.size == before.size + count
-}
-
-// Whether a byte is made of these bits, with the first highest.
-pub spec fn holds_bits(byte: u8, bits: [Bool]) -> Bool {
-  bits.size >= 8 and every at in 0..8 { bits[at] == ((byte >> (7 - at)) & 1 == 1) }
-}
-
-// An extractor, and the bits that it has given out.
-internal data Stream { extractor: Extractor, bits: List<Bool> }
-
-fn after_one(stream: Stream, symbol: Int) -> Stream? {
-  var after = copy stream
-  after.extractor.feed(symbol, edit after.bits)
-  after
-}
-
-internal spec fn after_all(stream: Stream, symbols: [Int]) -> Stream? {
-  last = symbols.last() else return stream
-  after_one(try after_all(stream, symbols[..symbols.size - 1]), last)
 }

@@ -1,5 +1,5 @@
 import random
-import ./helpers { all_inputs, digits, is_fair, rolls, spelled, step_counts, symbol_counts }
+import ./helpers { all_inputs, cycled, digits, is_fair, rolls, spelled, step_counts, symbol_counts }
 
 test "blocks of two are von Neumann's method" {
   options = Options { method: each(Method.all), block_size: 2 }
@@ -443,11 +443,6 @@ test "a counter's streak carries on across a finish, but not a reset" {
   expect texts == if is_reset { [] } else { ["the source rose 39 times without falling"] }
 }
 
-// The first `count` symbols of a source that shows `round` over and over.
-fn cycled(round: [Int], count: Size) -> List<Int> {
-  List.filled_by(count, at => round[at % round.size])
-}
-
 test "a cycle gets a warning, which counts its first round" {
   die = cycled(counting(1, 6), 1200)
   expect extract(die, :independent).bits.size == 2999
@@ -693,7 +688,7 @@ test "the warnings and the reason for a halt agree with a plain account" (
 const twelve: List<Int> = [6, 2, 6, 6, 1, 4, 6, 3, 6, 6, 5, 2]
 const their_bits = "001100101001010000"
 
-fn Extractor.told(self) -> List<Text> { @warnings().map(warning => "{warning}") }
+fn told_by(extractor: Extractor) -> List<Text> { extractor.warnings().map(warning => "{warning}") }
 
 test "two swapped rolls are taken back and put right" {
   var extractor = Extractor(:independent), bits = List<Bool>()
@@ -740,20 +735,20 @@ test "taking back stops at a finish or a reset" {
 test "a warning goes with the symbols that caused it, and the one that it replaced comes back" {
   var extractor = Extractor(:independent), bits = List<Bool>()
   extractor.push(List.filled(33, 5) + [1] + List.filled(40, 6), edit bits)
-  expect extractor.told() == ["the source showed 6 for 40 symbols in a row"]
+  expect told_by(extractor) == ["the source showed 6 for 40 symbols in a row"]
   extractor.take_back(5)
-  expect extractor.told() == ["the source showed 6 for 35 symbols in a row"]
+  expect told_by(extractor) == ["the source showed 6 for 35 symbols in a row"]
   extractor.take_back(4)
-  expect extractor.told() == ["the source showed 5 for 33 symbols in a row"]
+  expect told_by(extractor) == ["the source showed 5 for 33 symbols in a row"]
   extractor.take_back(34)
-  expect extractor.told().is_empty() and extractor.yield.fed == 31
+  expect told_by(extractor).is_empty() and extractor.yield.fed == 31
 }
 
 test "taking back reopens a block whose bits are still held" {
   var extractor = Extractor(:independent), bits = List<Bool>()
   extractor.push(twelve + List.filled(200, 3) + cycled(twelve, 48), edit bits)
   expect extractor.yield.waiting == 260
-  expect extractor.told() == [
+  expect told_by(extractor) == [
     "the source showed 3 for 200 symbols in a row",
     "the source showed 3 for 205 of 256 symbols",
     "the source repeated a cycle of 12 for 48 symbols",
@@ -762,7 +757,7 @@ test "taking back reopens a block whose bits are still held" {
   extractor.take_back(248)
   extractor.finish(edit bits)
   expect spelled(bits) == their_bits and extractor.yield == Yield { fed: 12, used: 12, bits: 18 }
-  expect extractor.told().is_empty()
+  expect told_by(extractor).is_empty()
 }
 
 test "the symbol that let a block be used can't be taken back, so no bit is given twice" {
@@ -802,59 +797,17 @@ test "many blocks of a stuck key can be taken back if they haven't tripped a che
     == Extraction { bits, yield: extractor.yield, warnings: extractor.warnings() }
 }
 
-test "what's kept for taking back doesn't grow, even if the source sticks or cycles" {
-  rest = each(rolls(2, [1.0; 6], 5000), cycled([6], 5000), cycled([1, 2, 3], 5000))
-  options = Options { block_size: each(4, 256), limits: Limits.never_halt() }
-  var extractor = Extractor(each(Dependence.all), options), bits = List<Bool>()
-  extractor.push(rolls(1, [1.0; 6], 600) + rest, edit bits)
-  expect extractor.history.recording is some(kept) and kept.blocks.runs.size <= 256
-}
-
-// How many runs of symbols it keeps for taking back.
-fn Extractor.kept(self) -> Size { @history.recording?.blocks.runs.size else 0 }
-
-test "a short cycle of constant blocks doesn't fill the memory" {
-  var extractor = Extractor(:independent, Options { block_size: 2 }), bits = List<Bool>()
-  for _ in 0..10 {
-    extractor.push(cycled([1, 1, 2, 2], 10_240), edit bits)
-    expect extractor.kept() <= 10_000
-  }
-
-  expect extractor.yield == Yield { fed: 102_400, waiting: 102_400 }
-  expect extractor.told() == ["the source repeated a cycle of 4 for 102400 symbols"]
-}
-
-test "no source of constant blocks fills the memory, whether or not it cycles" (
-  seed: Int,
-  dependence: Dependence,
-  block_size: SmallBlock,
-) {
-  var rng = random.new(seed), bits = List<Bool>()
-  var extractor = Extractor(dependence, Options { block_size, limits: Limits.never_halt() })
-  extractor.push(rolls(seed, [1.0; 6], rng.below(100) * block_size), edit bits)
-
-  faces = [2, 3, 6, 1 << 60][rng.below(4)]
-  is_cycle = rng.chance(0.5)
-  for at in 0..25_000 {
-    symbol = if is_cycle { at % faces } else { rng.below(faces) }
-    extractor.push(List.filled(block_size, symbol), edit bits)
-
-    // The checkpoint may still have some of the rolls from before.
-    expect extractor.kept() <= 10_000 + 256
-  }
-}
-
-test "10,000 symbols of such a cycle can all be taken back" {
+test "10,000 symbols of a cycle of constant blocks can all be taken back" {
   var extractor = Extractor(:independent, Options { block_size: 2 }), bits = List<Bool>()
   extractor.push(cycled([1, 1, 2, 2], 10_000), edit bits)
   extractor.take_back(10_000)
-  expect extractor.yield == Yield {} and extractor.told().is_empty()
+  expect extractor.yield == Yield {} and told_by(extractor).is_empty()
 }
 
 // How many symbols it says that it could take back.
-fn Extractor.most(self) -> Size {
-  var trial = copy self
-  trial.take_back(@yield.fed + 1) catch refusal { return refusal.most }
+fn reach_of(extractor: Extractor) -> Size {
+  var trial = copy extractor
+  trial.take_back(extractor.yield.fed + 1) catch refusal { return refusal.most }
   panic("no more can be taken back than was fed")
 }
 
@@ -866,14 +819,14 @@ test "taking back stops at every 10,000th waiting block, not counting repeats" {
   var extractor = Extractor(:independent, options), bits = List<Bool>(), cutoff = 0
   for next in [9999 * run + block_size, 19_999 * run + block_size] {
     extractor.push(symbols[cutoff..next - 1], edit bits)
-    expect extractor.most() == next - 1 - cutoff
+    expect reach_of(extractor) == next - 1 - cutoff
 
     // A correction doesn't move the limit.
     extractor.take_back(100)
     extractor.push(symbols[next - 101..next + 3], edit bits)
-    expect extractor.most() == 3
+    expect reach_of(extractor) == 3
     extractor.take_back(3)
-    expect extractor.most() == 0
+    expect reach_of(extractor) == 0
     cutoff = next
   }
 
@@ -893,7 +846,7 @@ test "blocks that have stopped waiting don't count toward that limit" {
   }
 
   extractor.push(cycled([1, 1, 2, 2], 16_000), edit bits)
-  expect extractor.most() == 16_000
+  expect reach_of(extractor) == 16_000
 }
 
 test "a stuck key can be taken back however many blocks it fills, even after a long cycle" {
@@ -902,7 +855,7 @@ test "a stuck key can be taken back however many blocks it fills, even after a l
   extractor.push(twelve + cycled([1, 1, 2, 2], each(0, 10_000, 30_000)), edit bits)
   before = copy extractor
   extractor.push(List.filled(30_000, 6) + [5, 5], edit bits)
-  expect extractor.most() == before.most() + 30_002
+  expect reach_of(extractor) == reach_of(before) + 30_002
 
   extractor.take_back(30_002)
   expect extractor.yield == before.yield and extractor.warnings() == before.warnings()

@@ -19,6 +19,11 @@ pub fn rolls(seed: Int, weights: [F64], count: Size) -> List<Int> {
   List.filled_by(count, _ => rng.weighted(weights) else panic("some face has a weight"))
 }
 
+// The first `count` symbols of a source that shows `round` over and over.
+pub fn cycled(round: [Int], count: Size) -> List<Int> {
+  List.filled_by(count, at => round[at % round.size])
+}
+
 // Inputs with the same counts are equally likely to come from any independent source.
 pub fn symbol_counts(input: [Int]) -> List<Int> { input.sorted() }
 

@@ -6,7 +6,7 @@
 // - A block that lets earlier symbols be used, or that fills the history. `add_block` sees to both.
 //   Feeding the symbols in again does repeat these, so an older checkpoint is still good.
 
-import ./fairbits { Checkpoint }
+import ./extractor { Checkpoint }
 import ./health
 import ./tape { Tape }
 

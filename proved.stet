@@ -1,7 +1,8 @@
 // Laws about several calls. This file is only here for its proofs, and users can't import it.
 
 import ./blocks { is_as_likely }
-import ./fairbits { Dependence, Extractor, Options, Stream, TooFarBack, after_all }
+import ./extractor { Stream, after_all }
+import ./fairbits { Dependence, Extractor, Options, TooFarBack }
 import ./proofs/ledger { Ledger }
 import ./proofs/sessions { Call, replayed, steered }
 

@@ -1,7 +1,7 @@
 // Why taking back is exact. An extractor's ledger is always its checkpoint's with the symbols since
 // pushed onto it, so feeding in fewer of them gives the ledger that it had before.
 
-part of fairbits
+part of extractor
 
 // The ledger that it had before its last `count` symbols, if they're within reach.
 internal spec fn Extractor.ledger_before(self, count: Int) -> Ledger {
