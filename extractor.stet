@@ -1,7 +1,7 @@
 // An extractor: what a user can call and what each call promises, and then how a symbol is fed in.
 // history.stet says how far taking back can reach, and replay.stet how it's done.
 
-part replay, proofs/checkpoints, proofs/extractor
+part replay, proofs/checkpoints, proofs/extractor, proofs/pushing
 
 import ./blocks
 import ./fairbits { Dependence, Halted, Options, TooFarBack, Warning, Yield }
@@ -18,8 +18,8 @@ pub type Extractor {
   dependence: Dependence,
   options: Options,
   monitor: Monitor,
-  block: List<Int> = [],
-  held: List<Bool> = [],
+  block: List<Int> = [],  // The symbols since the last block ended.
+  held: List<Bool> = [],  // The bits of the blocks that are waiting.
   history: History = History(0),
   pub readonly halted: Halted? = none,
   pub readonly yield: Yield = Yield {},
@@ -59,98 +59,54 @@ pub fn Extractor.new(dependence: Dependence, options: Options = Options {}) -> E
 // Feeds in the next symbols, and appends the bits that are ready. If a check trips partway, the
 // bits that were ready before then are still appended, and the remaining symbols are discarded.
 pub fn Extractor.push(edit self, symbols: [Int], edit bits: List<Bool>) fails Halted {
+  // It fails exactly when output has halted, and gives no bits if it already had.
   claim fails == (@halted is not none)
   claim if fails Halted(reported) { reported == @halted }
   claim if old @halted is not none { bits == old bits }
+
+  // The figures count every symbol and every bit.
   claim @yield.fed == old @yield.fed + symbols.size
   claim if succeeds { @yield.discarded == old @yield.discarded }
   claim was_appended(old bits, bits, @yield.bits - old @yield.bits)
-  claim every constant: Int {
-    if (old self).holds_only(constant) and symbols.all(symbol => symbol == constant) {
-      @holds_only(constant) and bits == old bits
-    }
-  }
 
   // The bits are those of the blocks that were used.
   claim if (old self).follows_ledger() {
     @ledger == (old @ledger).after_push(symbols) and gave(old @ledger, @ledger, old bits, bits)
   }
 
-  // Nothing is released from the block in which the source stuck, or from any after it. Only the
-  // whole blocks that were already waiting can be.
-  spec is_stuck = symbols.all(symbol => symbol == symbols[0])
-  spec sound = old @yield.used + old @yield.waiting - old @block.size
-  claim if is_stuck {
-    @yield.used <= sound and (bits == old bits or bits == old bits + old @held)
+  // A constant source gives no bits.
+  claim every constant: Int {
+    if (old self).holds_only(constant) and symbols.all(symbol => symbol == constant) {
+      @holds_only(constant) and bits == old bits
+    }
   }
 
-  // If it stays stuck, a check trips.
-  spec patience = old @options.limits.halt_run + 2 * old @options.block_size
-  claim if (old self).follows_ledger() and is_stuck and symbols.size >= patience { fails } by {
+  // A source that sticks gives no bits from then on, and trips a check if it stays stuck.
+  spec is_stuck = symbols.all(symbol => symbol == symbols[0])
+  spec run_sure_to_trip = old @options.limits.halt_run + 2 * old @options.block_size
+  claim if is_stuck { @used_only_ended_blocks(old self, old bits, bits) }
+  claim if (old self).follows_ledger() and is_stuck and symbols.size >= run_sure_to_trip {
+    fails
+  } by {
     ledger.sticking_trips(old @ledger, symbols, symbols[0])
   }
 
-  // It can be taken back unless it uses symbols, trips a check or fills the history.
-  claim if (old self).follows_ledger() {
-    if @keeps_reach_of(old self) {
-      @reach() == (old self).reach() + symbols.size and @ledger_before(symbols.size) == old @ledger
-    } else {
-      @reach() < symbols.size
-    }
-  }
+  // It can be taken back, unless it uses symbols, trips a check or fills the history.
+  claim if (old self).follows_ledger() { @can_undo_push(old self, symbols.size) }
+  claim if (old self).follows_ledger() { @never_fills_early(old self, is_stuck) }
 
-  // The history doesn't fill while few symbols are waiting, nor in a stuck run that began by then.
-  claim if (old self).follows_ledger()
-      and @yield.used == old @yield.used
-      and @halted == old @halted {
-    if @yield.waiting <= promised_symbols or (is_stuck and old @yield.waiting <= promised_symbols) {
-      @keeps_reach_of(old self)
-    }
-  }
-
-  // A push does nothing but feed its symbols one at a time. proved.stet builds on this.
+  // It does nothing but feed its symbols one at a time, so chunks can't matter.
   spec start = Stream { extractor: old self, bits: old bits }
   claim identical(after_all(start, symbols), some(Stream { extractor: self, bits }))
 
+  // proofs/pushing.stet says which claim each invariant serves.
   for at, symbol in symbols {
+    invariant @tracks_figures(old self, at)
+    invariant @tracks_ledger(old self, symbols[..at], old bits, bits)
+    invariant if is_stuck { @tracks_sticking(old self, symbols, old bits, bits) }
+    invariant @tracks_reach(old self, symbols[..at])
+    invariant @tracks_waiting_blocks(old self, symbols, is_stuck)
     invariant identical(after_all(start, symbols[..at]), some(Stream { extractor: self, bits }))
-    invariant if (old self).follows_ledger() {
-      @ledger == (old @ledger).after_push(symbols[..at])
-        and @follows_ledger()
-        and gave(old @ledger, @ledger, old bits, bits)
-    }
-
-    invariant @yield.fed == old @yield.fed + at
-    invariant if @halted is none { @yield.discarded == old @yield.discarded }
-    invariant @yield.used >= old @yield.used and (old @halted is none or @halted == old @halted)
-    invariant if (old self).follows_ledger() {
-      if @keeps_reach_of(old self) {
-        @history.out_of_reach == old @history.out_of_reach
-          and (@halted is not none or @extends(old self, symbols[..at]))
-      } else {
-        @history.out_of_reach > old @yield.fed
-      }
-    }
-
-    invariant if (old self).follows_ledger()
-        and @yield.used == old @yield.used
-        and @halted == old @halted {
-      old @history.waiting.count <= @history.waiting.count
-        and if is_stuck { @has_counted_stuck(old self, symbols.first() else 0) }
-    }
-
-    invariant if (old self).follows_ledger() and old @halted is not none {
-      @ledger == Ledger { ..old @ledger, open: (old @ledger).open + symbols[..at] }
-    }
-
-    invariant if is_stuck {
-      (@yield.used + @yield.waiting - @block.size == sound
-          and bits == old bits
-          and @held == old @held)
-        or (@yield.used <= sound
-          and (bits == old bits or bits == old bits + old @held)
-          and @block.all(each => each == symbols[0]))
-    }
 
     @feed(symbol, edit bits)
   }
@@ -266,16 +222,22 @@ pub fn Extractor.take_back(edit self, count: Size) fails TooFarBack {
 }
 
 fn Extractor.feed(edit self, symbol: Int, edit bits: List<Bool>) {
+  // `after_one` is this very function, run on a copy, since a claim can't call one that edits. So
+  // this only says that the same state and symbol always give the same result. That lets `push`
+  // say that it's a series of feeds, which covers every field, even those that the ledger omits.
   claim identical(
     after_one(Stream { extractor: old self, bits: old bits }, symbol),
     some(Stream { extractor: self, bits }),
   )
+
+  // It does what the ledger does.
   claim if (old self).is_in_step() {
     @ledger == (old @ledger).after_symbol(symbol)
       and @is_in_step()
       and gave(old @ledger, @ledger, old bits, bits)
   }
 
+  // A replay could bring it back to here.
   claim if (old self).follows_ledger() { @has_counted_waiting() }
   claim if (old self).is_recording() { @has_recorded(old self, symbol) }
   claim if (old self).follows_ledger() { @follows_ledger() } by {
@@ -296,6 +258,7 @@ fn Extractor.feed(edit self, symbol: Int, edit bits: List<Bool>) {
   if @block.size == @options.block_size { @end_block(edit bits) }
 }
 
+// Has the block checked. Unless that halts the output, the block then waits in its turn.
 fn Extractor.end_block(edit self, edit bits: List<Bool>) {
   claim @ledger == (old @ledger).after_block()
   claim if (old self).has_ledger_so_far() and old @halted is none {
@@ -356,6 +319,39 @@ pub spec fn Extractor.keeps_reach_of(self, earlier: Extractor) -> Bool {
     and @halted == earlier.halted
     and @history.waiting.times_full() == earlier.history.waiting.times_full()
 }
+
+// Whether a push of `count` symbols onto `earlier` can be taken back exactly if it kept the reach,
+// and would then leave the ledger that `earlier` had.
+pub spec fn Extractor.can_undo_push(self, earlier: Extractor, count: Int) -> Bool {
+  if @keeps_reach_of(earlier) {
+    @reach() == earlier.reach() + count and @ledger_before(count) == earlier.ledger
+  } else {
+    @reach() < count
+  }
+}
+
+// Whether a push onto `earlier` that used no symbols and tripped no check has kept the reach, if
+// few symbols are waiting, or if it's a stuck run that began while few were.
+pub spec fn Extractor.never_fills_early(self, earlier: Extractor, is_stuck: Bool) -> Bool {
+  few_wait =
+    @yield.waiting <= promised_symbols or (is_stuck and earlier.yield.waiting <= promised_symbols)
+  if few_wait and @yield.used == earlier.yield.used and @halted == earlier.halted {
+    @keeps_reach_of(earlier)
+  }
+}
+
+// Whether it has used no block but those that had ended `earlier`, and given no bits but theirs.
+pub spec fn Extractor.used_only_ended_blocks(
+  self,
+  earlier: Extractor,
+  before: [Bool],
+  after: [Bool],
+) -> Bool {
+  @yield.used <= earlier.in_ended_blocks() and (after == before or after == before + earlier.held)
+}
+
+// How many symbols are in the blocks that were used, or that have ended and are waiting.
+spec fn Extractor.in_ended_blocks(self) -> Int { @yield.used + @yield.waiting - @block.size }
 
 // Whether the bits that were appended are those that the later ledger has and the earlier lacks.
 spec fn gave(earlier: Ledger, later: Ledger, before: [Bool], after: [Bool]) -> Bool {

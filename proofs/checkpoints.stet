@@ -93,15 +93,6 @@ spec fn Extractor.has_checkpoint_in(self, start: Ledger, symbols: [Int]) -> Bool
   at >= 0 and @since() == symbols[at..] and @rewound().ledger == start.after_push(symbols[..at])
 }
 
-// Whether a source that has been stuck since `earlier` has added at most two blocks to the count:
-// the one in which it stuck, and the first that it filled.
-spec fn Extractor.has_counted_stuck(self, earlier: Extractor, stuck: Int) -> Bool {
-  added = @history.waiting.count - earlier.history.waiting.count
-  added == 0
-    or ((every symbol in @block { symbol == stuck })
-      and (added == 1 or (added == 2 and @history.waiting.is_stuck_on(stuck))))
-}
-
 proof fn recording_allows_replay(earlier: Extractor, later: Extractor, symbol: Int) {
   require earlier.follows_ledger(), later.is_in_step(), later.has_counted_waiting()
   require later.has_recorded(earlier, symbol)

@@ -1,4 +1,4 @@
-// How an extractor is tied to its ledger, and what a push's proof keeps track of.
+// How an extractor is tied to its ledger.
 
 part of extractor
 
@@ -21,18 +21,4 @@ spec fn Extractor.has_ledger_so_far(self) -> Bool {
     and (if @halted is some(halted) { @ledger.explains(halted) })
     and (@ledger.is_halted or @monitor.has_counted(@ledger.checked(), @options.limits))
     and (@ledger.is_halted or @monitor.has_watched(@ledger.since_reset()))
-}
-
-// An extractor, and the bits that it has given out.
-internal data Stream { extractor: Extractor, bits: List<Bool> }
-
-fn after_one(stream: Stream, symbol: Int) -> Stream? {
-  var after = copy stream
-  after.extractor.feed(symbol, edit after.bits)
-  after
-}
-
-internal spec fn after_all(stream: Stream, symbols: [Int]) -> Stream? {
-  last = symbols.last() else return stream
-  after_one(try after_all(stream, symbols[..symbols.size - 1]), last)
 }
