@@ -239,23 +239,35 @@ fn Extractor.feed(edit self, symbol: Int, edit bits: List<Bool>) {
 
   // A replay could bring it back to here.
   claim if (old self).follows_ledger() { @has_counted_waiting() }
-  claim if (old self).is_recording() { @has_recorded(old self, symbol) }
+  claim if (old self).is_recording() { @has_recorded(old self, [symbol]) }
   claim if (old self).follows_ledger() { @follows_ledger() } by {
     recording_allows_replay(old self, self, symbol)
   }
 
-  if @history.recording is none and @halted is none { @make_checkpoint() }
-  @ledger = proof_only(Ledger { ..@ledger, open: @ledger.open + [symbol] })
-  @yield.fed += 1
   if @halted is not none {
+    @ledger = proof_only(Ledger { ..@ledger, open: @ledger.open + [symbol] })
+    @yield.fed += 1
     @yield.discarded += 1
     return
   }
 
+  if @history.recording is none { @make_checkpoint() }
+  @add_to_block(symbol)
+  if @block.size == @options.block_size { @end_block(edit bits) }
+}
+
+fn Extractor.add_to_block(edit self, symbol: Int) {
+  proved require @halted is none and @history.recording is not none
+  claim @ledger == Ledger { ..old @ledger, open: (old @ledger).open + [symbol] }
+  claim @ledger.bits() == (old @ledger).bits() and @block == old @block + [symbol]
+  claim if (old self).has_ledger_so_far() { @has_ledger_so_far() }
+  claim if (old self).is_recording() { @is_recording() and @extends(old self, [symbol]) }
+
+  @ledger = proof_only(Ledger { ..@ledger, open: @ledger.open + [symbol] })
+  @yield.fed += 1
   @yield.waiting += 1
   @monitor.watch(symbol)
   @block.push(symbol)
-  if @block.size == @options.block_size { @end_block(edit bits) }
 }
 
 // Has the block checked. Unless that halts the output, the block then waits in its turn.
@@ -265,6 +277,12 @@ fn Extractor.end_block(edit self, edit bits: List<Bool>) {
     @is_in_step()
       and gave(old @ledger, @ledger, old bits, bits)
       and (@halted is not none or @monitor.has_judged_if_full())
+  }
+
+  claim if (old self).is_recording()
+      and old @history.recording is not none
+      and old @block.size >= 2 {
+    @has_recorded(old self, [])
   }
 
   proof ledger.ending_moves_blocks(@ledger)

@@ -55,16 +55,21 @@ Warning is Shown {
 
 pub fn is_constant(block: [Int]) -> Bool { block.all(symbol => symbol == block[0]) }
 
+// A monitor has one mark to go back to, which it keeps as its Tally does: `mark` replaces it, and
+// `rewind` goes back to it. The window isn't among the findings, since it can be too large to copy.
 pub type Monitor {
   limits: Limits,
+  window: Tally = Tally(),
+  now: Findings = Findings {},
+  marked: Findings = Findings {},
+}
+
+type Findings {
   checked: ProofOnly<[[Int]]> = proof_only([]),
 
   // The symbol that has filled the latest blocks, and how many times it came in them.
   run_symbol: Int = 0,
   run: Size = 0,
-
-  // The window so far.
-  window: Tally = Tally(),
 
   streaks: Streaks = Streaks {},
   cycles: Cycles = Cycles {},
@@ -74,9 +79,6 @@ pub type Monitor {
   trending: Warning? = none,
   cycling: Warning? = none,
 }
-
-// What a monitor was, apart from its window, which keeps its own mark.
-pub type Mark { monitor: Monitor }
 
 // The last two symbols, and how many of the latest have been the same or have alternated.
 type Streaks {
@@ -106,19 +108,18 @@ pub fn Monitor.new(limits: Limits) -> Monitor {
 
 // The latest warning of each kind.
 pub fn Monitor.warnings(self) -> List<Warning> {
-  [@stuck, @alternating, @lopsided, @trending, @cycling].filter_map(warning => warning)
+  latest = [@now.stuck, @now.alternating, @now.lopsided, @now.trending, @now.cycling]
+  latest.filter_map(warning => warning)
 }
 
-// Returns a mark to go back to, which takes the place of any earlier one.
-pub fn Monitor.mark(edit self) -> Mark {
+pub fn Monitor.mark(edit self) {
   @window.mark()
-  Mark { monitor: Monitor { ..self, window: Tally() } }
+  @marked = @now
 }
 
-pub fn Monitor.rewind(edit self, take mark: Mark) {
-  swap(edit @window, edit mark.monitor.window)
-  self = take mark.monitor
+pub fn Monitor.rewind(edit self) {
   @window.rewind()
+  @now = @marked
 }
 
 // Takes in the next symbol. What this notices depends on order, so it can only warn.
@@ -127,18 +128,22 @@ pub fn Monitor.watch(edit self, symbol: Int) {
     if (old self).has_watched(seen) { @has_watched(seen + [symbol]) }
   }
 
+  @now.watch(symbol, @limits.warn_run)
+}
+
+fn Findings.watch(edit self, symbol: Int, warn_run: Length) {
   @streaks.add(symbol)
-  if @streaks.same >= @limits.warn_run { @stuck = :stuck(symbol, @streaks.same) }
-  if @streaks.alternating >= @limits.warn_run and @streaks.before_last is some(other) {
+  if @streaks.same >= warn_run { @stuck = :stuck(symbol, @streaks.same) }
+  if @streaks.alternating >= warn_run and @streaks.before_last is some(other) {
     @alternating = :alternating(min(symbol, other), max(symbol, other), @streaks.alternating)
   }
 
-  if @streaks.rises >= @limits.warn_run { @trending = :trending(:rising, @streaks.rises) }
-  if @streaks.falls >= @limits.warn_run { @trending = :trending(:falling, @streaks.falls) }
+  if @streaks.rises >= warn_run { @trending = :trending(:rising, @streaks.rises) }
+  if @streaks.falls >= warn_run { @trending = :trending(:falling, @streaks.falls) }
 
   // A period of 1 or 2 is a stuck or alternating source, which has had its warning.
   @cycles.add(symbol)
-  if @cycles.repeats.find_where(count => count >= @limits.warn_run) is some(at) and at >= 2 {
+  if @cycles.repeats.find_where(count => count >= warn_run) is some(at) and at >= 2 {
     period = at + 1
     @cycling = :cycling(period, period + @cycles.repeats[at])
   }
@@ -177,8 +182,8 @@ fn Cycles.add(edit self, symbol: Int) {
 // Whether it halts, and why, must depend only on how often each symbol is in each block. If the
 // order mattered, some arrangements of a block would be singled out, and the rest give biased bits.
 pub fn Monitor.check(edit self, block: [Int]) -> Warning? {
-  spec blocks = old @checked + [block]
-  claim if (old self).has_counted(old @checked, old @limits) {
+  spec blocks = old @now.checked + [block]
+  claim if (old self).has_counted(old @now.checked, old @limits) {
     match result {
       some(cause) => trips(blocks, old @limits) and is_cause_of(cause, blocks, old @limits)
       none => not trips(blocks, old @limits)
@@ -187,36 +192,36 @@ pub fn Monitor.check(edit self, block: [Int]) -> Warning? {
     }
   }
 
-  @checked = proof_only(blocks)
+  @now.checked = proof_only(blocks)
   @check_run(block) else @check_window(block)
 }
 
 fn Monitor.check_run(edit self, block: [Int]) -> Warning? {
-  claim if @checked.last() == block and (old self).has_run_of(earlier(@checked)) {
-    @has_run_of(@checked)
-      and (result is not none) == is_stuck(@checked, @limits)
-      and if result is some(cause) { is_true_of(cause, @checked, @limits) }
+  claim if @now.checked.last() == block and (old self).has_run_of(earlier(@now.checked)) {
+    @has_run_of(@now.checked)
+      and (result is not none) == is_stuck(@now.checked, @limits)
+      and if result is some(cause) { is_true_of(cause, @now.checked, @limits) }
   }
 
   first = try block.first()
   if not is_constant(block) {
-    @run = 0
+    @now.run = 0
     return none
   }
 
-  @run = if first == @run_symbol { @run + block.size } else { block.size }
-  @run_symbol = first
-  if @run >= @limits.halt_run { :stuck(first, @run) } else { none }
+  @now.run = if first == @now.run_symbol { @now.run + block.size } else { block.size }
+  @now.run_symbol = first
+  if @now.run >= @limits.halt_run { :stuck(first, @now.run) } else { none }
 }
 
 fn Monitor.check_window(edit self, block: [Int]) -> Warning? {
-  spec before = unless_full(window_of(earlier(old @checked), old @limits), old @limits)
-  spec is_counted = (old @checked).last() == block and (old self).has_window(before)
+  spec before = unless_full(window_of(earlier(old @now.checked), old @limits), old @limits)
+  spec is_counted = (old @now.checked).last() == block and (old self).has_window(before)
   claim if is_counted {
     @has_window(unless_full(before + block, @limits))
       and @has_judged_if_full()
       and (result is not none) == is_over(before + block, @limits.halt_percent, @limits)
-      and if result is some(cause) { is_true_of(cause, @checked, @limits) }
+      and if result is some(cause) { is_true_of(cause, @now.checked, @limits) }
   }
 
   @window.extend(block)
@@ -230,9 +235,9 @@ fn Monitor.check_window(edit self, block: [Int]) -> Warning? {
 // Ends the input. A window that's at least half full can get a warning, but it can't halt the
 // output, and it goes on filling.
 pub fn Monitor.finish(edit self) {
-  claim if (old self).has_counted(old @checked, old @limits) {
-    @has_counted(old @checked, old @limits)
-      and if (old self).has_judged_if_full() { reports_window(@warnings(), @checked, @limits) }
+  claim if (old self).has_counted(old @now.checked, old @limits) {
+    @has_counted(old @now.checked, old @limits)
+      and if (old self).has_judged_if_full() { reports_window(@warnings(), @now.checked, @limits) }
   }
 
   if 2 * @window.size >= @limits.window { _ = @judge_window() }
@@ -240,18 +245,22 @@ pub fn Monitor.finish(edit self) {
 
 // Warns if the window so far is lopsided, and returns the same figures if it's over `halt_percent`.
 fn Monitor.judge_window(edit self) -> Warning? {
-  spec window = window_of(old @checked, old @limits)
+  spec window = window_of(old @now.checked, old @limits)
   spec is_counted = (old self).has_window(window)
-  claim identical(self, Monitor { ..old self, lopsided: @lopsided })
+  claim identical(self, Monitor {
+    ..old self,
+    now: Findings { ..old @now, lopsided: @now.lopsided },
+  })
+
   claim if is_counted { @has_judged(window) }
 
   claim if is_counted {
     (result is not none) == has_over(window, @limits.halt_percent)
-      and if result is some(cause) { is_true_of(cause, @checked, @limits) }
+      and if result is some(cause) { is_true_of(cause, @now.checked, @limits) }
   }
 
   commonest = @window.commonest()
   warning = Warning.lopsided(commonest.symbol, commonest.count, @window.size)
-  if commonest.count * 100 > @window.size * @limits.warn_percent { @lopsided = warning }
+  if commonest.count * 100 > @window.size * @limits.warn_percent { @now.lopsided = warning }
   if commonest.count * 100 > @window.size * @limits.halt_percent { warning } else { none }
 }

@@ -2,18 +2,18 @@
 
 part of extractor
 
-// What an extractor was between two blocks. Its monitor is marked at the same time.
-internal type Checkpoint {
-  mark: health.Mark,
-  held: List<Bool>,
-  pub readonly yield: Yield,
-  ledger: ProofOnly<Ledger>,
-}
+// What an extractor was between two blocks. The monitor isn't in it, as that keeps its own mark.
+// A history has one checkpoint at a time, and each new one replaces the mark too.
+internal type Checkpoint { held: List<Bool>, pub readonly yield: Yield, ledger: ProofOnly<Ledger> }
   claim @yield.fed == @yield.used + @yield.waiting + @yield.discarded
 
 fn Extractor.make_checkpoint(edit self) {
-  mark = @monitor.mark()
-  @history.start_recording(Checkpoint { mark, held: @held, yield: @yield, ledger: @ledger })
+  proved require @halted is none and @history.recording is none
+  claim if (old self).is_in_step() { @is_in_step() }
+  claim if (old self).is_recording() { @is_recording() and @extends(old self, []) }
+
+  @monitor.mark()
+  @history.start_recording(Checkpoint { held: @held, yield: @yield, ledger: @ledger })
 }
 
 // Goes back to the checkpoint, and feeds in all but the last `count` of the symbols since.
@@ -26,7 +26,7 @@ fn Extractor.replay(edit self, count: Size) {
 
   (checkpoint, since) = @history.rewind(@block)
   @block.clear()
-  @monitor.rewind(take checkpoint.mark)
+  @monitor.rewind()
   @held = take checkpoint.held
   @yield = checkpoint.yield
   @ledger = checkpoint.ledger

@@ -48,7 +48,7 @@ spec fn Extractor.rewound(self) -> Extractor {
   Extractor {
     dependence: @dependence,
     options: @options,
-    monitor: @monitor.rewound(saved.mark),
+    monitor: @monitor.rewound(),
     held: saved.held,
     history: @history.rewound(),
     yield: saved.yield,
@@ -68,14 +68,15 @@ spec fn Extractor.extends(self, earlier: Extractor, symbols: [Int]) -> Bool {
     and @since() == earlier.since() + symbols
 }
 
-// Whether its checkpoint and its reach are as one more symbol should leave them.
-spec fn Extractor.has_recorded(self, earlier: Extractor, symbol: Int) -> Bool {
+// Whether its checkpoint and its reach are as these symbols should leave them, if only the
+// last can have ended a block.
+spec fn Extractor.has_recorded(self, earlier: Extractor, symbols: [Int]) -> Bool {
   @is_recording()
-    and @yield.fed == earlier.yield.fed + 1
+    and @yield.fed == earlier.yield.fed + symbols.size
     and @history.out_of_reach
       == (if @keeps_reach_of(earlier) { earlier.history.out_of_reach } else { @yield.fed })
     and (@yield.bits == earlier.yield.bits or not @keeps_reach_of(earlier))
-    and (@history.recording is none or @extends(earlier, [symbol]))
+    and (@history.recording is none or @extends(earlier, symbols))
 }
 
 // Whether it's as `start` would be after these symbols.
@@ -95,7 +96,7 @@ spec fn Extractor.has_checkpoint_in(self, start: Ledger, symbols: [Int]) -> Bool
 
 proof fn recording_allows_replay(earlier: Extractor, later: Extractor, symbol: Int) {
   require earlier.follows_ledger(), later.is_in_step(), later.has_counted_waiting()
-  require later.has_recorded(earlier, symbol)
+  require later.has_recorded(earlier, [symbol])
   require later.ledger == earlier.ledger.after_symbol(symbol)
   require earlier.ledger.bits().is_prefix_of(later.ledger.bits())
   claim later.can_replay()

@@ -100,44 +100,44 @@ spec fn last_run(symbols: [Int]) -> Int {
 
 // Whether the monitor has the run that ends these symbols, and any warning that's due for it.
 pub spec fn Monitor.has_watched(self, symbols: [Int]) -> Bool {
-  @streaks.last == symbols.last()
-    and @streaks.same == last_run(symbols)
+  @now.streaks.last == symbols.last()
+    and @now.streaks.same == last_run(symbols)
     and if last_run(symbols) >= @limits.warn_run {
-      @stuck is some(warning) and is_last_run(warning, symbols)
+      @now.stuck is some(warning) and is_last_run(warning, symbols)
     }
 }
 
 // Whether the monitor has these limits, and its counts are those of these blocks.
 pub spec fn Monitor.has_counted(self, blocks: [[Int]], limits: Limits) -> Bool {
   @limits == limits
-    and @checked == blocks
+    and @now.checked == blocks
     and @has_run_of(blocks)
     and @has_window(unless_full(window_of(blocks, limits), limits))
 }
 
 // Whether the latest window has had any warning that it's due for being full.
 pub spec fn Monitor.has_judged_if_full(self) -> Bool {
-  window = window_of(@checked, @limits)
+  window = window_of(@now.checked, @limits)
   if window.size >= @limits.window { @has_judged(window) }
 }
 
 spec fn Monitor.has_judged(self, window: [Int]) -> Bool {
   if has_over(window, @limits.warn_percent) {
-    @lopsided is some(warning) and describes(warning, window)
+    @now.lopsided is some(warning) and describes(warning, window)
   }
 }
 
 spec fn Monitor.has_run_of(self, blocks: [[Int]]) -> Bool {
   every symbol: Int {
-    run_of(blocks, symbol) == if symbol == @run_symbol { @run } else { 0 }
+    run_of(blocks, symbol) == if symbol == @now.run_symbol { @now.run } else { 0 }
   }
 }
 
 spec fn Monitor.has_window(self, window: [Int]) -> Bool { @window.symbols == window }
 
-// What it was when it made its latest mark.
-pub spec fn Monitor.rewound(self, mark: Mark) -> Monitor {
-  Monitor { ..mark.monitor, window: @window.rewound() }
+// What it was at the mark.
+pub spec fn Monitor.rewound(self) -> Monitor {
+  Monitor { ..self, window: @window.rewound(), now: @marked }
 }
 
 // Halting can't favor one arrangement of a block over another.
