@@ -108,7 +108,11 @@ pub fn Extractor.push(edit self, symbols: [Int], edit bits: List<Bool>) fails Ha
     invariant @tracks_waiting_blocks(old self, symbols, is_stuck)
     invariant identical(after_all(start, symbols[..at]), some(Stream { extractor: self, bits }))
 
+    spec previous = self
     @feed(symbol, edit bits)
+    proof if (old self).follows_ledger() {
+      feeding_tracks_reach(old self, previous, self, symbols[..at], symbol)
+    }
   }
 
   if @halted is some(halted) { fail halted }

@@ -54,6 +54,21 @@ spec fn Extractor.tracks_reach(self, earlier: Extractor, done: [Int]) -> Bool {
     }
 }
 
+proof fn feeding_tracks_reach(
+  earlier: Extractor,
+  previous: Extractor,
+  later: Extractor,
+  done: [Int],
+  symbol: Int,
+) {
+  require earlier.follows_ledger(), previous.follows_ledger(), previous.tracks_reach(earlier, done)
+  require previous.tracks_figures(earlier, done.size), later.has_recorded(previous, [symbol])
+  require later.ledger == previous.ledger.after_symbol(symbol)
+  require later.keeps_reach_of(earlier)
+    == (later.keeps_reach_of(previous) and previous.keeps_reach_of(earlier))
+  claim later.tracks_reach(earlier, done + [symbol])
+}
+
 // For `never_fills_early`. Until symbols are used, the count of waiting blocks only grows.
 spec fn Extractor.tracks_waiting_blocks(
   self,
