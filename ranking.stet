@@ -12,20 +12,12 @@ data Standing { rank: Nat, arrangements: Nat }
 
 // Appends the fair bits that the order of some independent symbols holds.
 pub fn extract(symbols: [Int], edit bits: List<Bool>) {
-  claim bits == old bits + ranked_bits(symbols)
   claim bits == old bits + bits_from(symbols)
 
-  bits.append(ranked_bits(symbols))
-}
-
-fn ranked_bits(symbols: [Int]) -> List<Bool> {
-  claim spells(result, rank_of(symbols), arrangements_of(symbols))
-  claim result == bits_from(symbols) by {
-    one_spelling(result, rank_of(symbols), arrangements_of(symbols))
-  }
-
   proof rank_is_in_range(symbols)
-  spell(standing_of(symbols))
+  spelling = spell(standing_of(symbols))
+  proof one_spelling(spelling, rank_of(symbols), arrangements_of(symbols))
+  bits.append(spelling)
 }
 
 fn standing_of(symbols: [Int]) -> Standing {

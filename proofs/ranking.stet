@@ -1,22 +1,9 @@
 // What ranking gives. A block has n! / (c1! c2! …) rearrangements, where each c counts one symbol.
 // Writing that number as a sum of powers of two leaves room for exactly that many outputs, if a
-// power 2^k stands for all the outputs of k bits. The law below says that each rearrangement gets
-// one of those outputs to itself, and ranking_twins.stet shows that none of them is left out.
+// power 2^k stands for all the outputs of k bits. `bits_from` says which of them a block gets,
+// and `twins_are_fair`, in ranking_twins.stet, is the law that this is fair.
 
 part of ranking
-
-pub proof fn rearrangements_get_outputs_of_their_own(a: [Int], b: [Int]) {
-  require is_permutation(a, b)
-
-  claim arrangements_of(a) == arrangements_of(b)
-  claim if ranked_bits(a) returns bits { above(arrangements_of(a), bits.size) % 2 == 1 }
-  claim if ranked_bits(a) returns bits and ranked_bits(b) returns others and bits == others {
-    a == b
-  }
-
-  alike_ignores_order(a, b)
-  if a != b { orders_are_apart(a, b) }
-}
 
 pub spec fn bits_from(symbols: [Int]) -> [Bool] {
   place_in_group(rank_of(symbols), arrangements_of(symbols))
