@@ -96,7 +96,8 @@ spec fn Extractor.has_counted_stuck(self, earlier: Extractor, stuck: Int) -> Boo
 // An extractor, and the bits that it has given out.
 internal data Stream { extractor: Extractor, bits: List<Bool> }
 
-// `feed` as a function that returns its result, so that claims can call it.
+// `feed` as a function that returns its result, so that claims can call it. The result is never
+// none, but if it isn't optional, the prover loses track of some of `push`'s other claims.
 fn after_one(stream: Stream, symbol: Int) -> Stream? {
   var after = copy stream
   after.extractor.feed(symbol, edit after.bits)
