@@ -92,13 +92,14 @@ type Streaks {
   falls: Size = 0,
 }
 
-// Both of these have an item for each period, starting with 1.
+// The arrays have an item for each period, starting with 1.
 type Cycles {
-  // The latest symbols, newest first.
-  recent: List<Int> = [],
+  // The latest symbols, newest first. Only the first `known` have been filled in.
+  recent: [Int; longest_period] = [0; longest_period],
+  known: Size = 0,
   // How many symbols in a row have equaled the one that came a period before them.
   repeats: [Size; longest_period] = [0; longest_period],
-}
+} where known <= longest_period
 
 pub fn Monitor.new(limits: Limits) -> Monitor {
   claim result.has_counted([], limits) and result.has_watched([])
@@ -169,12 +170,13 @@ fn Streaks.add(edit self, symbol: Int) {
 }
 
 fn Cycles.add(edit self, symbol: Int) {
-  for at, before in @recent {
+  for at, before in @recent[..@known] {
     @repeats[at] = if symbol == before { @repeats[at] + 1 } else { 0 }
   }
 
-  if @recent.size == longest_period { @recent.pop() }
-  @recent.insert(0, symbol)
+  for at in reverse 1..longest_period { @recent[at] = @recent[at - 1] }
+  @recent[0] = symbol
+  if @known < longest_period { @known += 1 }
 }
 
 // Takes in the next block, and returns a reason to halt if there is one.
