@@ -1,10 +1,6 @@
 import big { Integer }
 import random
-import ./helpers { all_inputs, digits, rolls, spelled, step_counts, symbol_counts }
-
-const twelve: List<Int> = [6, 2, 6, 6, 1, 4, 6, 3, 6, 6, 5, 2]
-
-fn fair_rolls(seed: Int, count: Size) -> List<Int> { rolls(seed, [1.0; 6], count) }
+import ./helpers { all_inputs, class_of, cycled, digits, fair_rolls, spelled, texts, twelve }
 
 fn finished(symbols: [Int]) -> Drawer {
   var drawer = Drawer(:independent)
@@ -93,8 +89,7 @@ test "a halt refuses even a sure answer, but an impossible request is told so fi
 test "a constant source gives a warning and no number" {
   var drawer = finished(List.filled(40, 6))
   expect drawer.number(1, 2) fails Shortage { needed: 1 }
-  expect drawer.warnings().map(warning => "{warning}")
-    == ["the source showed 6 for 40 symbols in a row"]
+  expect texts(drawer.warnings()) == ["the source showed 6 for 40 symbols in a row"]
 }
 
 // A drawer that has these bits. With blocks of two, each pair of unequal flips gives its second.
@@ -311,14 +306,13 @@ test "taking back what was fed after a halt leaves the halt" {
 
 test "a stuck key's first block is out of reach if it's a 10,000th waiting block" {
   var drawer = Drawer(:independent, Options { block_size: 2, limits: fairbits.Limits.never_halt() })
-  drawer.push(List.filled_by(19_998, at => 1 + at / 2 % 2))
+  drawer.push(cycled([1, 1, 2, 2], 19_998))
   drawer.push(List.filled(1000, 6))
   expect drawer.take_back(1000) fails TooFarBack { count: 1000, most: 998 }
 
   drawer.take_back(998)
   expect drawer.yield() == Yield { fed: 20_000, waiting: 20_000 }
-  expect drawer.warnings().map(warning => "{warning}")
-    == ["the source repeated a cycle of 4 for 19998 symbols"]
+  expect texts(drawer.warnings()) == ["the source repeated a cycle of 4 for 19998 symbols"]
 }
 
 test "how much can be taken back doesn't depend on what has been asked for" {
@@ -420,7 +414,7 @@ test "answers are fair for any bias, whatever came before and however a shortage
   // This counts answers by a class of equally likely inputs, all that was seen, and their outcomes.
   var groups = Map<(List<Int>, Text, Int), Map<List<Int>, Int>>()
   for input in all_inputs(2, 15) {
-    class = if dependence == :markov { step_counts(input) } else { symbol_counts(input) }
+    class = class_of(input, dependence)
     var drawer = Drawer(dependence, options), seen = "", turn = 0
     loop {
       (ask, outcomes) = asks[turn % asks.size]

@@ -2,15 +2,13 @@
 
 import random
 import ./fairbits { Limits }
-import ./helpers { cycled, rolls }
-
-type SmallBlock = Int where 2 <= it <= 9
+import ./helpers { SmallBlock, cycled, fair_rolls, texts }
 
 test "what's kept for taking back doesn't grow, even if the source sticks or cycles" {
-  rest = each(rolls(2, [1.0; 6], 5000), cycled([6], 5000), cycled([1, 2, 3], 5000))
+  rest = each(fair_rolls(2, 5000), cycled([6], 5000), cycled([1, 2, 3], 5000))
   options = Options { block_size: each(4, 256), limits: Limits.never_halt() }
   var extractor = Extractor(each(Dependence.all), options), bits = List<Bool>()
-  extractor.push(rolls(1, [1.0; 6], 600) + rest, edit bits)
+  extractor.push(fair_rolls(1, 600) + rest, edit bits)
   expect extractor.history.recording is some(kept) and kept.blocks.runs.size <= 256
 }
 
@@ -25,8 +23,7 @@ test "a short cycle of constant blocks doesn't fill the memory" {
   }
 
   expect extractor.yield == Yield { fed: 102_400, waiting: 102_400 }
-  expect extractor.warnings().map(warning => "{warning}")
-    == ["the source repeated a cycle of 4 for 102400 symbols"]
+  expect texts(extractor.warnings()) == ["the source repeated a cycle of 4 for 102400 symbols"]
 }
 
 test "no source of constant blocks fills the memory, whether or not it cycles" (
@@ -36,7 +33,7 @@ test "no source of constant blocks fills the memory, whether or not it cycles" (
 ) {
   var rng = random.new(seed), bits = List<Bool>()
   var extractor = Extractor(dependence, Options { block_size, limits: Limits.never_halt() })
-  extractor.push(rolls(seed, [1.0; 6], rng.below(100) * block_size), edit bits)
+  extractor.push(fair_rolls(seed, rng.below(100) * block_size), edit bits)
 
   faces = [2, 3, 6, 1 << 60][rng.below(4)]
   is_cycle = rng.chance(0.5)

@@ -1,5 +1,8 @@
 import random
-import ./helpers { all_inputs, cycled, digits, is_fair, rolls, spelled, step_counts, symbol_counts }
+import ./helpers {
+  Face, SmallBlock, all_inputs, class_of, cycled, digits, fair_rolls, is_fair, rolls, short_runs,
+  small_windows, spelled, symbol_counts, texts, twelve,
+}
 
 test "blocks of two are von Neumann's method" {
   options = Options { method: each(Method.all), block_size: 2 }
@@ -22,13 +25,6 @@ test "the figures follow the symbols" {
   expect extractor.yield.bits_per_symbol() == 0.5
 }
 
-fn class_of(input: [Int], dependence: Dependence) -> List<Int> {
-  match dependence {
-    :independent => symbol_counts(input)
-    :markov => step_counts(input)
-  }
-}
-
 data Outcome { bits: List<Bool>, yield: Yield, halted: Halted?, warnings: List<Warning> }
 
 // Pushes every chunk and finishes, whether or not a check trips.
@@ -41,10 +37,6 @@ fn outcome(chunks: [List<Int>], dependence: Dependence, options: Options) -> Out
   extractor.finish(edit bits) catch _ {}
   Outcome { bits, yield: extractor.yield, halted: extractor.halted, warnings: extractor.warnings() }
 }
-
-// Limits that a few symbols can trip.
-const short_runs = Limits { warn_run: 3, halt_run: 4 }
-const small_windows = Limits { halt_percent: 70, window: 5 }
 
 test "a stream of several blocks is fair, even if checks trip" {
   dependence = each(Dependence.all)
@@ -120,9 +112,6 @@ test "full-sized blocks give even bytes, as long as the declaration is true" {
     expect chi_square(extract(sticky, :independent, options).bits) > 400.0
   }
 }
-
-type Face = Int where 0 <= it <= 2
-type SmallBlock = Int where 2 <= it <= 9
 
 test "chunks don't change the outcome" (
   faces: List<List<Face>>,
@@ -297,7 +286,7 @@ test "a reset forgets the symbols that were waiting, and what the checks had cou
 }
 
 test "a reset keeps the caller's limits" {
-  options = Options { block_size: 2, limits: Limits { warn_run: 3, halt_run: 4 } }
+  options = Options { block_size: 2, limits: short_runs }
   var extractor = Extractor(:independent, options), bits = List<Bool>()
   extractor.reset()
   expect extractor.push(digits("1111"), edit bits) fails Halted { cause: :stuck(1, 4), after: 4 }
@@ -387,9 +376,7 @@ test "each usual limit is met at its edge, and not before" {
 }
 
 // What a user is told about a whole input, with the defaults.
-fn told(symbols: [Int]) -> List<Text> {
-  extract(symbols, :independent).warnings.map(warning => "{warning}")
-}
+fn told(symbols: [Int]) -> List<Text> { texts(extract(symbols, :independent).warnings) }
 
 const mostly_sixes = digits(("6".repeat(19) + "1").repeat(4) + "6".repeat(19))
 
@@ -439,8 +426,8 @@ test "a counter's streak carries on across a finish, but not a reset" {
   if is_reset { extractor.reset() } else { extractor.finish(edit bits) }
   extractor.push(counting(20, 39), edit bits)
 
-  texts = extractor.warnings().map(warning => "{warning}")
-  expect texts == if is_reset { [] } else { ["the source rose 39 times without falling"] }
+  expect texts(extractor.warnings())
+    == if is_reset { [] } else { ["the source rose 39 times without falling"] }
 }
 
 test "a cycle gets a warning, which counts its first round" {
@@ -685,10 +672,7 @@ test "the warnings and the reason for a halt agree with a plain account" (
   }
 }
 
-const twelve: List<Int> = [6, 2, 6, 6, 1, 4, 6, 3, 6, 6, 5, 2]
 const their_bits = "001100101001010000"
-
-fn told_by(extractor: Extractor) -> List<Text> { extractor.warnings().map(warning => "{warning}") }
 
 test "two swapped rolls are taken back and put right" {
   var extractor = Extractor(:independent), bits = List<Bool>()
@@ -735,20 +719,20 @@ test "taking back stops at a finish or a reset" {
 test "a warning goes with the symbols that caused it, and the one that it replaced comes back" {
   var extractor = Extractor(:independent), bits = List<Bool>()
   extractor.push(List.filled(33, 5) + [1] + List.filled(40, 6), edit bits)
-  expect told_by(extractor) == ["the source showed 6 for 40 symbols in a row"]
+  expect texts(extractor.warnings()) == ["the source showed 6 for 40 symbols in a row"]
   extractor.take_back(5)
-  expect told_by(extractor) == ["the source showed 6 for 35 symbols in a row"]
+  expect texts(extractor.warnings()) == ["the source showed 6 for 35 symbols in a row"]
   extractor.take_back(4)
-  expect told_by(extractor) == ["the source showed 5 for 33 symbols in a row"]
+  expect texts(extractor.warnings()) == ["the source showed 5 for 33 symbols in a row"]
   extractor.take_back(34)
-  expect told_by(extractor).is_empty() and extractor.yield.fed == 31
+  expect texts(extractor.warnings()).is_empty() and extractor.yield.fed == 31
 }
 
 test "taking back reopens a block whose bits are still held" {
   var extractor = Extractor(:independent), bits = List<Bool>()
   extractor.push(twelve + List.filled(200, 3) + cycled(twelve, 48), edit bits)
   expect extractor.yield.waiting == 260
-  expect told_by(extractor) == [
+  expect texts(extractor.warnings()) == [
     "the source showed 3 for 200 symbols in a row",
     "the source showed 3 for 205 of 256 symbols",
     "the source repeated a cycle of 12 for 48 symbols",
@@ -757,11 +741,11 @@ test "taking back reopens a block whose bits are still held" {
   extractor.take_back(248)
   extractor.finish(edit bits)
   expect spelled(bits) == their_bits and extractor.yield == Yield { fed: 12, used: 12, bits: 18 }
-  expect told_by(extractor).is_empty()
+  expect texts(extractor.warnings()).is_empty()
 }
 
 test "the symbol that let a block be used can't be taken back, so no bit is given twice" {
-  symbols = rolls(1, [1.0; 6], 515)
+  symbols = fair_rolls(1, 515)
   var extractor = Extractor(:independent), bits = List<Bool>()
   extractor.push(symbols[..511], edit bits)
   expect extractor.take_back(512) fails TooFarBack { count: 512, most: 511 }
@@ -787,7 +771,7 @@ test "taking back never lifts a halt, but does forget what was discarded after i
 }
 
 test "many blocks of a stuck key can be taken back if they haven't tripped a check" {
-  symbols = rolls(1, [1.0; 6], 512)
+  symbols = fair_rolls(1, 512)
   var extractor = Extractor(:independent, Options { limits: Limits.never_halt() })
   var bits = List<Bool>()
   extractor.push(symbols + List.filled(5000, 6), edit bits)
@@ -801,7 +785,7 @@ test "10,000 symbols of a cycle of constant blocks can all be taken back" {
   var extractor = Extractor(:independent, Options { block_size: 2 }), bits = List<Bool>()
   extractor.push(cycled([1, 1, 2, 2], 10_000), edit bits)
   extractor.take_back(10_000)
-  expect extractor.yield == Yield {} and told_by(extractor).is_empty()
+  expect extractor.yield == Yield {} and texts(extractor.warnings()).is_empty()
 }
 
 // How many symbols it says that it could take back.
@@ -864,7 +848,7 @@ test "a stuck key can be taken back however many blocks it fills, even after a l
 test "a slip can be corrected anywhere in a long stream, except in the last place of a block" {
   dependence = each(Dependence.all)
   options = Options { method: each(Method.all), block_size: each(5, 256) }
-  symbols = rolls(1, [1.0; 6], 1100)
+  symbols = fair_rolls(1, 1100)
   var extractor = Extractor(dependence, options), bits = List<Bool>()
   for at, symbol in symbols {
     if (at + 1) % options.block_size != 0 {

@@ -1,6 +1,4 @@
-import ./helpers { all_inputs, digits, is_fair, spelled, step_counts, symbol_counts }
-
-const short_runs = fairbits.Limits { halt_run: 4 }
+import ./helpers { all_inputs, class_of, digits, is_fair, short_runs, spelled }
 
 test "a session makes each kind of call" {
   options = Options { block_size: 4, limits: short_runs }
@@ -16,7 +14,7 @@ test "a stream stays fair if it's reset whenever it has halted" {
   calls: List<Call> = [:push(5), :recover, :push(4), :recover, :push(4), :finish]
   expect is_fair(
     all_inputs(2, 13),
-    input => if dependence == :markov { step_counts(input) } else { symbol_counts(input) },
+    input => class_of(input, dependence),
     input => session(dependence, options, calls, input),
   )
 }

@@ -3,6 +3,7 @@
 
 import random
 import ./fairbits { Dependence, Drawer, Extractor, Limits, Method, Options }
+import ./helpers { twelve }
 
 type Request =
   | number(Int, Int)
@@ -184,7 +185,7 @@ test "a raffle passes its check after another was given up" {
   organizer.push([6, 2, 5, 2, 4, 5])
   organizer.finish()
   organizer.ask(:pick(2, "ABCDEFGH"))
-  organizer.push([6, 2, 6, 6, 1, 4, 6, 3, 6, 6, 5, 2])
+  organizer.push(twelve)
   organizer.finish()
   organizer.ask(:pick(2, entrants))
   expect organizer.answers == [winners] and organizer.drawer.spent() == spent

@@ -1,12 +1,12 @@
-type Face = Int where -2 <= it <= 2
-type Step = extend(List<Face>) | clear | mark | rewind
+type Reading = Int where -2 <= it <= 2
+type Step = extend(List<Reading>) | clear | mark | rewind
 
 test "a tally agrees with a plain list" (steps: List<Step>) {
   var tally = Tally(), window = List<Int>(), marked = List<Int>()
   for step in steps {
     match step {
-      :extend(faces) => {
-        symbols = faces.map(face => Int(face))
+      :extend(readings) => {
+        symbols = readings.map(reading => Int(reading))
         tally.extend(symbols)
         window.extend(symbols)
       }
