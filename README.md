@@ -373,7 +373,7 @@ back are in proved.stet.
   requests gave or reported, and don't depend on how early you asked, except by which side of a halt
   they fall on. Fairness is counted exactly over every input of 15 coin flips, with halts, with
   rolling on and with giving up.
-- That the steps for checking a raffle lead from its record to the drawer's answers. raffle.tests
+- That the steps for checking a raffle lead from its record to the drawer's answers. tests/raffle.tests
   follows them over generated raffles, with tries that run short, halts, resets and corrections.
 - How many bits requests spend on average, and how long they take.
 - A shortage's exact figure, and that a first try with too few bits spends none.

@@ -1,6 +1,7 @@
 import big { Integer }
 import random
 import ./helpers { all_inputs, class_of, cycled, digits, fair_rolls, spelled, texts, twelve }
+import ./tests/asks { Ask, answer }
 
 fn finished(symbols: [Int]) -> Drawer {
   var drawer = Drawer(:independent)
@@ -387,29 +388,17 @@ test "a shortage's figure says nothing of what's asked for in its place" {
   expect coins.size > 1 and coins.all((_, counts) => is_even(counts, 2))
 }
 
-type Ask =
-  | number(Int, Int)
-  | numbers(Size, Int, Int)
-  | pick(Size, Size)
-  | shuffle(Size)
-  | bits(Size)
-
-fn Drawer.answer(edit self, ask: Ask) -> List<Int> {
-  match ask {
-    :number(low, high) => [@number(low, high)]
-    :numbers(count, low, high) => @numbers(count, low, high)
-    :pick(count, size) => @pick(count, up_to(size))
-    :shuffle(size) => @shuffle(up_to(size))
-    :bits(count) => @bits(count).map(bit => Int(bit))
-  }
-}
-
 test "answers are fair for any bias, whatever came before and however a shortage is met" {
   dependence = each(Dependence.all)
   limits = fairbits.Limits { halt_run: 5 }
   options = Options { method: each(fairbits.Method.all), block_size: 5, limits }
   gives_up = each(true, false)
-  asks: List<(Ask, Int)> = [(:bits(1), 2), (:number(1, 3), 3), (:pick(1, 3), 3), (:shuffle(2), 2)]
+  asks: List<(Ask, Int)> = [
+    (:bits(1), 2),
+    (:number(1, 3), 3),
+    (:pick(1, up_to(3)), 3),
+    (:shuffle(up_to(2)), 2),
+  ]
 
   // This counts answers by a class of equally likely inputs, all that was seen, and their outcomes.
   var groups = Map<(List<Int>, Text, Int), Map<List<Int>, Int>>()
@@ -419,7 +408,7 @@ test "answers are fair for any bias, whatever came before and however a shortage
     loop {
       (ask, outcomes) = asks[turn % asks.size]
       seen.add("{drawer.spent()} {drawer.unspent()} ")
-      answer = drawer.answer(ask) catch failure {
+      given = answer(edit drawer, ask) catch failure {
         seen.add("{failure} ")
         if gives_up { turn += 1 }
         fed = drawer.yield().fed
@@ -430,9 +419,9 @@ test "answers are fair for any bias, whatever came before and however a shortage
         continue
       }
 
-      groups.get_or_insert((class, seen, outcomes), Map()).increment(answer)
-      seen.add("{answer} ")
-      turn += answer[0]
+      groups.get_or_insert((class, seen, outcomes), Map()).increment(given)
+      seen.add("{given} ")
+      turn += given[0]
     }
   }
 
@@ -442,7 +431,13 @@ test "answers are fair for any bias, whatever came before and however a shortage
 
 test "asking early and rolling on gives the same answers as rolling first" {
   symbols = fair_rolls(each(1..=3), 2000)
-  asks: List<Ask> = [:shuffle(52), :number(-3, 3), :numbers(5, 1, 6), :bits(9), :pick(6, 49)]
+  asks: List<Ask> = [
+    :shuffle(up_to(52)),
+    :number(-3, 3),
+    :numbers(5, 1, 6),
+    :bits(9),
+    :pick(6, up_to(49)),
+  ]
 
   // Small blocks make requests run short partway.
   options = each(Options {}, Options { block_size: 6 })
@@ -450,13 +445,13 @@ test "asking early and rolling on gives the same answers as rolling first" {
   late.push(symbols)
   for turn in 0..5 * asks.size {
     ask = asks[turn % asks.size]
-    expect early.answer_rolling_on(ask, symbols) == late.answer(ask)
+    expect early.answer_rolling_on(ask, symbols) == answer(edit late, ask)
   }
 }
 
 fn Drawer.answer_rolling_on(edit self, ask: Ask, symbols: [Int]) -> List<Int> {
   loop {
-    return @answer(ask) catch Shortage(_) {
+    return answer(edit self, ask) catch Shortage(_) {
       @push([symbols[@yield().fed]])
       continue
     }
@@ -473,7 +468,8 @@ test "requests spend little more than the logarithm of their outcomes" {
   expect drawer.spent() - shuffling <= 2620
 }
 
-// A slow account of the rule from bits to answers, which goes a bit and a digit at a time.
+// A slow account of the rule from bits to answers, which goes a bit and a digit at a time. It's
+// only given lists from `up_to`, so picks from lists of one length are equal.
 type Model {
   extractor: Extractor,
   bits: List<Bool> = [],
@@ -496,17 +492,17 @@ type Reply = answer(List<Int>) | impossible | halted(Halted) | short(Int)
 fn Model.reply(edit self, ask: Ask) -> Reply {
   match ask {
     :number(low, high) => @reply(:numbers(1, low, high))
-    :shuffle(size) => @reply(:pick(size, size))
+    :shuffle(items) => @reply(:pick(items.size, items))
     :bits(count) => @draw(ask, List.filled(count, 2), choices => choices)
     :numbers(_, low, high) if low > high => :impossible
     :numbers(count, low, high) => {
       @draw(ask, List.filled(count, high - low + 1), choices => choices.map(choice => low + choice))
     }
-    :pick(count, size) if count > size => :impossible
-    :pick(count, size) => @draw(ask, List.filled_by(count, at => size - at), choices => {
-      var items = up_to(size)
-      for at, choice in choices { items.swap(at, at + choice) }
-      items[..count]
+    :pick(count, items) if count > items.size => :impossible
+    :pick(count, items) => @draw(ask, List.filled_by(count, at => items.size - at), choices => {
+      var hand = copy items
+      for at, choice in choices { hand.swap(at, at + choice) }
+      hand[..count]
     })
   }
 }
@@ -550,7 +546,7 @@ fn Model.draw(edit self, ask: Ask, bases: [Int], answer_of: fn([Int]) -> List<In
 fn divided(a: Integer, b: Integer) -> big.Division { a.div_rem_floor(b) else panic("no base is 0") }
 
 fn Drawer.reply(edit self, ask: Ask) -> Reply {
-  Reply.answer(@answer(ask)) catch failure {
+  Reply.answer(answer(edit self, ask)) catch failure {
     match failure {
       Impossible(_) => :impossible
       Halted(halted) => :halted(halted)
@@ -568,12 +564,12 @@ const some_asks: List<Ask> = [
   :numbers(2, 1, 3),
   :numbers(0, 1, 6),
   :numbers(29, -2, 3),
-  :pick(1, 5),
-  :pick(3, 3),
-  :pick(3, 9),
-  :pick(4, 3),
-  :shuffle(3),
-  :shuffle(22),
+  :pick(1, up_to(5)),
+  :pick(3, up_to(3)),
+  :pick(3, up_to(9)),
+  :pick(4, up_to(3)),
+  :shuffle(up_to(3)),
+  :shuffle(up_to(22)),
   :bits(0),
   :bits(1),
   :bits(5),

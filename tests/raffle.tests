@@ -2,21 +2,15 @@
 // If those steps change, change this file to match.
 
 import random
-import ./fairbits { Dependence, Drawer, Extractor, Limits, Method, Options }
-import ./helpers { twelve }
+import ../fairbits { Dependence, Drawer, Extractor, Limits, Method, Options }
+import ../helpers { twelve }
+import ./asks { Ask, answer }
 
-type Request =
-  | number(Int, Int)
-  | numbers(Size, Int, Int)
-  | pick(Size, Text)
-  | shuffle(Text)
-  | bits(Size)
-
-type Entry = roll(Int) | finish | reset | tried(Request)
+type Entry = roll(Int) | finish | reset | tried(Ask)
 
 data Record { dependence: Dependence, options: Options, entries: List<Entry> = [] }
 
-data OpenRequest { request: Request, start: Size }
+data OpenRequest { ask: Ask, start: Size }
 
 type Checker {
   extractor: Extractor,
@@ -26,15 +20,15 @@ type Checker {
 }
 
 // The answers that the steps lead to.
-fn check(record: Record) -> List<Text> {
+fn check(record: Record) -> List<List<Int>> {
   var checker = Checker { extractor: Extractor(record.dependence, record.options) }
-  var answers = List<Text>()
+  var answers = List<List<Int>>()
   for entry in record.entries {
     match entry {
       :roll(symbol) => checker.extractor.push([symbol], edit checker.bits) catch _ {}
       :finish => checker.extractor.finish(edit checker.bits) catch _ {}
       :reset => checker.reset()
-      :tried(request) => if checker.read_hit(request) is some(x) { answers.push(request.answer(x)) }
+      :tried(ask) => if checker.read_hit(ask) is some(x) { answers.push(read_off(ask, x)) }
     }
   }
 
@@ -51,13 +45,13 @@ fn Checker.reset(edit self) {
 }
 
 // Returns X, or none if the try has no answer.
-fn Checker.read_hit(edit self, request: Request) -> Int? {
-  if request.is_impossible() or @extractor.halted is not none { return none }
+fn Checker.read_hit(edit self, ask: Ask) -> Int? {
+  if is_impossible(ask) or @extractor.halted is not none { return none }
   var n = 1
-  for base in request.bases() { n *= base }
+  for base in bases_of(ask) { n *= base }
   if n == 1 { return 0 }
 
-  start = if @open is some(open) and open.request.kind() == request.kind() {
+  start = if @open is some(open) and kind_of(open.ask) == kind_of(ask) {
     open.start
   } else {
     @spent
@@ -76,7 +70,7 @@ fn Checker.read_hit(edit self, request: Request) -> Int? {
   for k in reverse 1..@bits.size - start + 1 {
     if (1 << k) / n % 2 == 1 {
       @spent = start + k
-      @open = OpenRequest { request, start }
+      @open = OpenRequest { ask, start }
       break
     }
   }
@@ -84,8 +78,8 @@ fn Checker.read_hit(edit self, request: Request) -> Int? {
   none
 }
 
-fn Request.is_impossible(self) -> Bool {
-  match self {
+fn is_impossible(ask: Ask) -> Bool {
+  match ask {
     :number(low, high) | :numbers(_, low, high) => low > high
     :pick(count, entrants) => count > entrants.size
     :shuffle(_) | :bits(_) => false
@@ -93,8 +87,8 @@ fn Request.is_impossible(self) -> Bool {
 }
 
 // Requests of one kind count as the same.
-fn Request.kind(self) -> Text {
-  match self {
+fn kind_of(ask: Ask) -> Text {
+  match ask {
     :number(low, high) => "1 from {low} to {high}"
     :numbers(count, low, high) => "{count} from {low} to {high}"
     :pick(count, entrants) => "{count} of {entrants.size} items"
@@ -103,8 +97,8 @@ fn Request.kind(self) -> Text {
   }
 }
 
-fn Request.bases(self) -> List<Int> {
-  match self {
+fn bases_of(ask: Ask) -> List<Int> {
+  match ask {
     :number(low, high) => [high - low + 1]
     :numbers(count, low, high) => List.filled(count, high - low + 1)
     :pick(count, entrants) => List.filled_by(count, at => entrants.size - at)
@@ -113,28 +107,26 @@ fn Request.bases(self) -> List<Int> {
   }
 }
 
-fn Request.answer(self, x: Int) -> Text {
+fn read_off(ask: Ask, x: Int) -> List<Int> {
   var choices = List<Int>(), quotient = x
-  for base in reverse @bases() {
+  for base in reverse bases_of(ask) {
     choices.insert(0, quotient % base)
     quotient /= base
   }
 
-  match self {
-    :number(low, _) | :numbers(_, low, _) => "{choices.map(choice => low + choice)}"
-    :bits(_) => "{choices}"
+  match ask {
+    :number(low, _) | :numbers(_, low, _) => choices.map(choice => low + choice)
+    :bits(_) => choices
     :pick(_, entrants) | :shuffle(entrants) => {
-      var items = entrants.char_list()
+      var items = copy entrants
       for place, choice in choices { items.swap(place, place + choice) }
-      letters(items[..choices.size])
+      items[..choices.size]
     }
   }
 }
 
-fn letters(items: [Char]) -> Text { items.map(item => "{item}").join("") }
-
 // Runs a raffle honestly, and keeps the record to publish.
-type Organizer { drawer: Drawer, record: Record, answers: List<Text> = [] }
+type Organizer { drawer: Drawer, record: Record, answers: List<List<Int>> = [] }
 
 fn Organizer.new(dependence: Dependence, options: Options = Options {}) -> Organizer {
   Organizer { drawer: Drawer(dependence, options), record: Record { dependence, options } }
@@ -163,44 +155,43 @@ fn Organizer.take_back(edit self, count: Size) {
   }
 }
 
-fn Organizer.ask(edit self, request: Request) {
-  @record.entries.push(:tried(request))
-  answer = @draw(request) catch _ { return }
-  @answers.push(answer)
+fn Organizer.ask(edit self, ask: Ask) {
+  @record.entries.push(:tried(ask))
+  given = answer(edit @drawer, ask) catch _ { return }
+  @answers.push(given)
 }
 
-fn Organizer.draw(edit self, request: Request) -> Text {
-  match request {
-    :number(low, high) => "[{@drawer.number(low, high)}]"
-    :numbers(count, low, high) => "{@drawer.numbers(count, low, high)}"
-    :pick(count, entrants) => letters(@drawer.pick(count, entrants.char_list()))
-    :shuffle(entrants) => letters(@drawer.shuffle(entrants.char_list()))
-    :bits(count) => "{@drawer.bits(count).map(bit => Int(bit))}"
-  }
-}
+// Each entrant is a letter.
+fn named(letters: Str) -> List<Int> { letters.bytes.map(letter => Int(letter)) }
 
 test "a raffle passes its check after another was given up" {
   (entrants, winners, spent) = each(("STUVWXYZ", "UV", 9), ("RSTUVWXYZ", "SW", 13))
   var organizer = Organizer(:independent)
   organizer.push([6, 2, 5, 2, 4, 5])
   organizer.finish()
-  organizer.ask(:pick(2, "ABCDEFGH"))
+  organizer.ask(:pick(2, named("ABCDEFGH")))
   organizer.push(twelve)
   organizer.finish()
-  organizer.ask(:pick(2, entrants))
-  expect organizer.answers == [winners] and organizer.drawer.spent() == spent
-  expect check(organizer.record) == [winners]
+  organizer.ask(:pick(2, named(entrants)))
+  expect organizer.answers == [named(winners)] and organizer.drawer.spent() == spent
+  expect check(organizer.record) == [named(winners)]
 }
 
 // Each row has requests with the same N, of which only some count as the same request.
-const lookalikes: List<List<Request>> = [
-  [:number(1, 5), :numbers(1, 1, 5), :number(0, 4), :pick(1, "ABCDE"), :pick(1, "VWXYZ")],
-  [:shuffle("ABC"), :pick(3, "XYZ"), :pick(2, "ABC"), :number(1, 6)],
+const lookalikes: List<List<Ask>> = [
+  [
+    :number(1, 5),
+    :numbers(1, 1, 5),
+    :number(0, 4),
+    :pick(1, named("ABCDE")),
+    :pick(1, named("VWXYZ")),
+  ],
+  [:shuffle(named("ABC")), :pick(3, named("XYZ")), :pick(2, named("ABC")), :number(1, 6)],
   [:numbers(2, 1, 3), :numbers(2, 0, 2), :number(1, 9)],
-  [:pick(2, "ABCDEFGHI"), :pick(2, "RSTUVWXYZ"), :number(1, 72)],
+  [:pick(2, named("ABCDEFGHI")), :pick(2, named("RSTUVWXYZ")), :number(1, 72)],
   [:bits(2), :numbers(2, 0, 1), :number(1, 4)],
-  [:bits(0), :number(7, 7), :pick(0, "ABC"), :shuffle("A")],
-  [:number(2, 1), :pick(4, "ABC")],
+  [:bits(0), :number(7, 7), :pick(0, named("ABC")), :shuffle(named("A"))],
+  [:number(2, 1), :pick(4, named("ABC"))],
 ]
 
 test "every honest raffle passes its check, whatever was given up or come back to" (
