@@ -1,18 +1,14 @@
 // Times the requests that have to take under two seconds, and shows that far larger ones return.
 import fairbits { Drawer, Shortage }
 import random
+import ./timing { passes_once, time_of }
 
-// This gives it three tries, in case the machine is busy.
 fn is_quick(name: Str, job: fn() fails fairbits.Impossible | fairbits.Halted | Shortage) -> Bool {
-  for _ in 0..3 {
-    start = Clock.monotonic()
-    job()
-    time = Clock.monotonic() - start
+  passes_once(() => {
+    time = time_of(job)
     Console.print("{name} took {time}")
-    if time < 2s { return true }
-  }
-
-  false
+    time < 2s
+  })
 }
 
 fn main() -> u8 {

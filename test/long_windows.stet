@@ -2,16 +2,13 @@
 // come between the pushes.
 import fairbits { Extractor, Length, Limits, Options }
 import random
+import ./timing { passes_once, time_of }
 
 // What's done after each batch of readings.
 type Habit = nothing | finish | correct | correct_and_finish
 
-data Trial { bits: List<Bool>, time: Duration }
-
-fn trial(symbols: [Int], batch: Size, habit: Habit, window: Length) -> Trial {
-  start = Clock.monotonic()
+fn feed(symbols: [Int], batch: Size, habit: Habit, window: Length, edit bits: List<Bool>) {
   var extractor = Extractor(:independent, Options { limits: Limits { window } })
-  var bits = List<Bool>()
   for chunk in symbols.chunks(batch) {
     extractor.push(chunk, edit bits)
     if habit is :correct | :correct_and_finish {
@@ -21,20 +18,20 @@ fn trial(symbols: [Int], batch: Size, habit: Habit, window: Length) -> Trial {
 
     if habit is :finish | :correct_and_finish { extractor.finish(edit bits) }
   }
-
-  Trial { bits, time: Clock.monotonic() - start }
 }
 
-// This gives it three tries, in case the machine is busy.
 fn keeps_up(symbols: [Int], batch: Size, habit: Habit, window: Length) -> Bool {
-  for _ in 0..3 {
-    usual = trial(symbols, batch, habit, Limits {}.window)
-    long = trial(symbols, batch, habit, window)
-    Console.print("Batches of {batch}, {habit.name}, window {window}: {long.time} for {usual.time}")
-    if long.time < usual.time * 5 { return long.bits == usual.bits }
-  }
+  var is_same = true
+  is_quick = passes_once(() => {
+    var usual_bits = List<Bool>(), long_bits = List<Bool>()
+    usual = time_of(() => feed(symbols, batch, habit, Limits {}.window, edit usual_bits))
+    long = time_of(() => feed(symbols, batch, habit, window, edit long_bits))
+    Console.print("Batches of {batch}, {habit.name}, window {window}: {long} for {usual}")
+    if long_bits != usual_bits { is_same = false }
+    long < usual * 5
+  })
 
-  false
+  is_quick and is_same
 }
 
 fn main() -> u8 {
