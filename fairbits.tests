@@ -3,6 +3,7 @@ import ./helpers {
   Face, SmallBlock, all_inputs, class_of, cycled, digits, fair_rolls, is_fair, rolls, short_runs,
   small_windows, spelled, symbol_counts, texts, twelve,
 }
+import ./tests/session { Outcome, Session, outcome_of }
 
 test "blocks of two are von Neumann's method" {
   options = Options { method: each(Method.all), block_size: 2 }
@@ -11,31 +12,18 @@ test "blocks of two are von Neumann's method" {
 }
 
 test "the figures follow the symbols" {
-  var extractor = Extractor(:independent, Options { block_size: 4 }), bits = List<Bool>()
-  extractor.push(digits("011"), edit bits)
-  expect extractor.yield == Yield { fed: 3, waiting: 3 }
-  expect extractor.yield.bits_per_symbol() is none
+  var session = Session(:independent, Options { block_size: 4 })
+  session.push(digits("011"))
+  expect session.yield() == Yield { fed: 3, waiting: 3 }
+  expect session.yield().bits_per_symbol() is none
 
-  extractor.push(digits("0100101"), edit bits)
-  expect extractor.yield == Yield { fed: 10, used: 4, waiting: 6, bits: 2 }
+  session.push(digits("0100101"))
+  expect session.yield() == Yield { fed: 10, used: 4, waiting: 6, bits: 2 }
 
-  extractor.finish(edit bits)
-  expect spelled(bits) == "10111"
-  expect extractor.yield == Yield { fed: 10, used: 10, bits: 5 }
-  expect extractor.yield.bits_per_symbol() == 0.5
-}
-
-data Outcome { bits: List<Bool>, yield: Yield, halted: Halted?, warnings: List<Warning> }
-
-// Pushes every chunk and finishes, whether or not a check trips.
-fn outcome(chunks: [List<Int>], dependence: Dependence, options: Options) -> Outcome {
-  var extractor = Extractor(dependence, options), bits = List<Bool>()
-  for chunk in chunks {
-    extractor.push(chunk, edit bits) catch _ {}
-  }
-
-  extractor.finish(edit bits) catch _ {}
-  Outcome { bits, yield: extractor.yield, halted: extractor.halted, warnings: extractor.warnings() }
+  session.finish()
+  expect spelled(session.bits) == "10111"
+  expect session.yield() == Yield { fed: 10, used: 10, bits: 5 }
+  expect session.yield().bits_per_symbol() == 0.5
 }
 
 test "a stream of several blocks is fair, even if checks trip" {
@@ -46,7 +34,7 @@ test "a stream of several blocks is fair, even if checks trip" {
   expect is_fair(
     all_inputs(faces, length),
     input => class_of(input, dependence),
-    input => outcome([input], dependence, options).bits,
+    input => outcome_of([input], dependence, options).bits,
   )
 }
 
@@ -57,14 +45,14 @@ test "a stream stays fair across a finish and a reset" {
     all_inputs(2, 14),
     input => class_of(input, dependence),
     input => {
-      var extractor = Extractor(dependence, options), bits = List<Bool>()
-      extractor.push(input[..5], edit bits) catch _ {}
-      extractor.finish(edit bits) catch _ {}
-      extractor.push(input[5..10], edit bits) catch _ {}
-      extractor.reset()
-      extractor.push(input[10..], edit bits) catch _ {}
-      extractor.finish(edit bits) catch _ {}
-      bits
+      var session = Session(dependence, options)
+      session.push(input[..5]) catch _ {}
+      session.finish() catch _ {}
+      session.push(input[5..10]) catch _ {}
+      session.reset()
+      session.push(input[10..]) catch _ {}
+      session.finish() catch _ {}
+      session.bits
     },
   )
 }
@@ -74,7 +62,7 @@ test "the bits stay fair for a caller who acts on the reason for a halt" {
   limits = Limits { halt_percent: 40, window: 6 }
   options = Options { method: each(Method.all), block_size: 2, limits }
   expect is_fair(all_inputs(3, 6), symbol_counts, input => {
-    found = outcome([input], :independent, options)
+    found = outcome_of([input], :independent, options)
     if found.halted?.cause is some(:lopsided(0, _, _)) { [] } else { found.bits }
   })
 }
@@ -127,7 +115,7 @@ test "chunks don't change the outcome" (
 
   chunks = faces.map(chunk => chunk.map(face => Int(face)))
   whole = chunks.flat_map(chunk => chunk)
-  expect outcome(chunks, dependence, options) == outcome([whole], dependence, options)
+  expect outcome_of(chunks, dependence, options) == outcome_of([whole], dependence, options)
 }
 
 test "warnings don't change the bits, the figures or the halt" (
@@ -140,28 +128,28 @@ test "warnings don't change the bits, the figures or the halt" (
   quiet = Limits { ..limits, warn_run: Int.max_value(), warn_percent: 100 }
   loud = Limits { ..limits, warn_run: 2, warn_percent: 0 }
   chunks = [faces.map(face => Int(face))]
-  warned = outcome(chunks, dependence, Options { method, block_size, limits: loud })
-  expect outcome(chunks, dependence, Options { method, block_size, limits: quiet })
+  warned = outcome_of(chunks, dependence, Options { method, block_size, limits: loud })
+  expect outcome_of(chunks, dependence, Options { method, block_size, limits: quiet })
     == Outcome { ..warned, warnings: [] }
 }
 
 // Resets at each halt, and goes on from the symbol after the one that tripped the check.
 fn resumed(chunks: [List<Int>], dependence: Dependence, options: Options) -> List<Bool> {
-  var extractor = Extractor(dependence, options), bits = List<Bool>()
+  var session = Session(dependence, options)
   for chunk in chunks {
     var left = chunk.size
     while left > 0 {
       rest = chunk.last_items(left)
       left = 0
-      extractor.push(rest, edit bits) catch halted {
-        left = extractor.yield.fed - halted.after
-        extractor.reset()
+      session.push(rest) catch halted {
+        left = session.yield().fed - halted.after
+        session.reset()
       }
     }
   }
 
-  extractor.finish(edit bits) catch _ {}
-  bits
+  session.finish() catch _ {}
+  session.bits
 }
 
 test "chunks don't change the bits of a caller who resumes from where each halt came" (
@@ -179,13 +167,12 @@ test "chunks don't change the bits of a caller who resumes from where each halt 
 test "a halt discards the rest of its chunk, so where the chunk ends decides what a reset saves" {
   symbols = digits("1111" + "0110")
   (cut, expected) = each((4, "10"), (8, ""))
-  var extractor = Extractor(:independent, Options { block_size: 4, limits: short_runs })
-  var bits = List<Bool>()
-  expect extractor.push(symbols[..cut], edit bits) fails Halted { after: 4, .. }
-  extractor.reset()
-  extractor.push(symbols[cut..], edit bits)
-  extractor.finish(edit bits)
-  expect spelled(bits) == expected
+  var session = Session(:independent, Options { block_size: 4, limits: short_runs })
+  expect session.push(symbols[..cut]) fails Halted { after: 4, .. }
+  session.reset()
+  session.push(symbols[cut..])
+  session.finish()
+  expect spelled(session.bits) == expected
 }
 
 test "extract reports what a push and a finish do" (
@@ -197,7 +184,7 @@ test "extract reports what a push and a finish do" (
   limits = each(short_runs, small_windows, Limits { warn_run: 2, warn_percent: 0, window: 2 })
   options = Options { method, block_size, limits }
   symbols = faces.map(face => Int(face))
-  Outcome { bits, yield, halted, warnings } = outcome([symbols], dependence, options)
+  Outcome { bits, yield, halted, warnings } = outcome_of([symbols], dependence, options)
   found = extract(symbols, dependence, options) catch reported {
     expect reported == halted
     return
@@ -212,25 +199,25 @@ test "a constant source gives no bits" (
   dependence: Dependence,
   options: Options,
 ) {
-  expect outcome([List.filled(count, symbol)], dependence, options).bits.is_empty()
+  expect outcome_of([List.filled(count, symbol)], dependence, options).bits.is_empty()
 }
 
 test "a tripped check halts output until it's reset" {
   options = Options { block_size: 4, limits: short_runs }
-  var extractor = Extractor(:independent, options), bits = List<Bool>()
+  var session = Session(:independent, options)
   halted = Halted { cause: :stuck(1, 4), after: 12 }
 
-  expect extractor.push(digits("0110010111110110"), edit bits) fails Halted { after: 12, .. }
-  expect extractor.push(digits("1001"), edit bits) fails Halted { after: 12, .. }
-  expect extractor.finish(edit bits) fails Halted { after: 12, .. }
-  expect extractor.halted == halted and spelled(bits) == "10"
+  expect session.push(digits("0110010111110110")) fails Halted { after: 12, .. }
+  expect session.push(digits("1001")) fails Halted { after: 12, .. }
+  expect session.finish() fails Halted { after: 12, .. }
+  expect session.halted() == halted and spelled(session.bits) == "10"
   expect "{halted}" == "output halted after 12 symbols: the source showed 1 for 4 symbols in a row"
 
-  extractor.reset()
-  extractor.push(digits("1001"), edit bits)
-  extractor.finish(edit bits)
-  expect spelled(bits) == "1011"
-  expect extractor.yield == Yield { fed: 24, used: 8, discarded: 16, bits: 4 }
+  session.reset()
+  session.push(digits("1001"))
+  session.finish()
+  expect spelled(session.bits) == "1011"
+  expect session.yield() == Yield { fed: 24, used: 8, discarded: 16, bits: 4 }
 }
 
 test "a source that sticks for good gives no bits from the block in which it stuck" (
@@ -241,7 +228,7 @@ test "a source that sticks for good gives no bits from the block in which it stu
 ) {
   alive = rolls(seed, [1.0, 1.0, 1.0], lifetime)
   options = Options { block_size }
-  found = outcome([alive, List.filled(64 + 2 * block_size, 7)], dependence, options)
+  found = outcome_of([alive, List.filled(64 + 2 * block_size, 7)], dependence, options)
   expect found.halted is not none
 
   sound_blocks = alive[..alive.size - alive.size % block_size]
@@ -258,43 +245,43 @@ test "an input that ends soon after its source sticks gets a warning, but still 
   // One more symbol makes a last block that reaches the limit.
   expect extract(symbols + [7], :independent) fails Halted { cause: :stuck(7, 64), after: 320 }
 
-  var extractor = Extractor(:independent), bits = List<Bool>()
-  extractor.push(symbols, edit bits)
-  expect bits.is_empty()
+  var session = Session(:independent)
+  session.push(symbols)
+  expect session.bits.is_empty()
 }
 
 test "a source that sticks after a reset has discarded blocks gives no bits from that block either" {
   options = Options { block_size: 4, limits: short_runs }
-  var extractor = Extractor(:independent, options), bits = List<Bool>()
-  extractor.push(digits("111101100110"), edit bits) catch _ {}
-  extractor.reset()
-  extractor.push(digits("100101"), edit bits)
-  expect extractor.push(digits("000000"), edit bits) fails Halted { after: 24, .. }
-  expect spelled(bits) == "11"
-  expect extractor.yield == Yield { fed: 24, used: 4, discarded: 20, bits: 2 }
+  var session = Session(:independent, options)
+  session.push(digits("111101100110")) catch _ {}
+  session.reset()
+  session.push(digits("100101"))
+  expect session.push(digits("000000")) fails Halted { after: 24, .. }
+  expect spelled(session.bits) == "11"
+  expect session.yield() == Yield { fed: 24, used: 4, discarded: 20, bits: 2 }
 }
 
 test "a reset forgets the symbols that were waiting, and what the checks had counted" {
   options = Options { block_size: 2, limits: short_runs }
-  var extractor = Extractor(:independent, options), bits = List<Bool>()
-  extractor.push(digits("01110"), edit bits)
-  extractor.reset()
-  extractor.push(digits("1110"), edit bits)
-  extractor.finish(edit bits)
-  expect spelled(bits) == "0"
-  expect extractor.yield == Yield { fed: 9, used: 4, discarded: 5, bits: 1 }
+  var session = Session(:independent, options)
+  session.push(digits("01110"))
+  session.reset()
+  session.push(digits("1110"))
+  session.finish()
+  expect spelled(session.bits) == "0"
+  expect session.yield() == Yield { fed: 9, used: 4, discarded: 5, bits: 1 }
 }
 
 test "a reset keeps the caller's limits" {
   options = Options { block_size: 2, limits: short_runs }
-  var extractor = Extractor(:independent, options), bits = List<Bool>()
-  extractor.reset()
-  expect extractor.push(digits("1111"), edit bits) fails Halted { cause: :stuck(1, 4), after: 4 }
-  expect extractor.warnings() == [:stuck(1, 4)]
+  var session = Session(:independent, options)
+  session.reset()
+  expect session.push(digits("1111")) fails Halted { cause: :stuck(1, 4), after: 4 }
+  expect session.warnings() == [:stuck(1, 4)]
 
-  extractor = Extractor(:independent, Options { limits: Limits.never_halt() })
-  extractor.reset()
-  expect extractor.push(List.filled(1000, 1), edit bits) succeeds
+  session = Session(:independent, Options { limits: Limits.never_halt() })
+  session.reset()
+  expect session.push(List.filled(1000, 1)) succeeds
 }
 
 test "the checks keep their counts across a finish" {
@@ -303,22 +290,22 @@ test "the checks keep their counts across a finish" {
     (small_windows, "101", "11", Warning.lopsided(1, 4, 5)),
   )
 
-  var extractor = Extractor(:independent, Options { limits }), bits = List<Bool>()
-  extractor.push(digits(before), edit bits)
-  extractor.finish(edit bits)
-  extractor.push(digits(after), edit bits)
-  expect extractor.finish(edit bits) fails Halted { .. }
-  expect extractor.halted?.cause == cause
+  var session = Session(:independent, Options { limits })
+  session.push(digits(before))
+  session.finish()
+  session.push(digits(after))
+  expect session.finish() fails Halted { .. }
+  expect session.halted()?.cause == cause
 }
 
 test "a streak and its warning carry on across a finish" {
-  var extractor = Extractor(:independent, Options { limits: short_runs }), bits = List<Bool>()
+  var session = Session(:independent, Options { limits: short_runs })
   for symbol in digits("0111") {
-    extractor.push([symbol], edit bits)
-    extractor.finish(edit bits)
+    session.push([symbol])
+    session.finish()
   }
 
-  expect extractor.warnings() == [:stuck(1, 3)]
+  expect session.warnings() == [:stuck(1, 3)]
 }
 
 test "a run inside a block gets a warning, which leaves the bits alone and lasts until a reset" {
@@ -328,11 +315,11 @@ test "a run inside a block gets a warning, which leaves the bits alone and lasts
   expect warned.warnings == [:stuck(5, 40)] and quiet.warnings.is_empty()
   expect warned.bits == quiet.bits
 
-  var extractor = Extractor(:independent), bits = List<Bool>()
-  extractor.push(symbols[..140], edit bits)
-  expect extractor.warnings() == [:stuck(5, 40)]
-  extractor.reset()
-  expect extractor.warnings().is_empty()
+  var session = Session(:independent)
+  session.push(symbols[..140])
+  expect session.warnings() == [:stuck(5, 40)]
+  session.reset()
+  expect session.warnings().is_empty()
 }
 
 test "the usual limits catch a dead source and a very lopsided one" {
@@ -393,15 +380,15 @@ test "a short input needs half a window, and more than the usual share, to be ca
 }
 
 test "a window that a finish has judged keeps its counts, and can still halt once it's full" {
-  var extractor = Extractor(:independent), bits = List<Bool>()
-  extractor.push(mostly_sixes, edit bits)
-  extractor.finish(edit bits)
-  expect bits == extract(mostly_sixes, :independent).bits
-  expect extractor.warnings() == [:lopsided(6, 95, 99)]
+  var session = Session(:independent)
+  session.push(mostly_sixes)
+  session.finish()
+  expect session.bits == extract(mostly_sixes, :independent).bits
+  expect session.warnings() == [:lopsided(6, 95, 99)]
 
-  extractor.push([6], edit bits)
-  expect extractor.finish(edit bits) fails Halted { .. }
-  expect extractor.halted.map(halted => "{halted}")
+  session.push([6])
+  expect session.finish() fails Halted { .. }
+  expect session.halted().map(halted => "{halted}")
     == "output halted after 100 symbols: the source showed 6 for 96 of 100 symbols"
 }
 
@@ -421,12 +408,12 @@ test "a counter gets a warning, whichever way it runs and even if it pauses" {
 
 test "a counter's streak carries on across a finish, but not a reset" {
   is_reset = each(false, true)
-  var extractor = Extractor(:independent), bits = List<Bool>()
-  extractor.push(counting(0, 19), edit bits)
-  if is_reset { extractor.reset() } else { extractor.finish(edit bits) }
-  extractor.push(counting(20, 39), edit bits)
+  var session = Session(:independent)
+  session.push(counting(0, 19))
+  if is_reset { session.reset() } else { session.finish() }
+  session.push(counting(20, 39))
 
-  expect texts(extractor.warnings())
+  expect texts(session.warnings())
     == if is_reset { [] } else { ["the source rose 39 times without falling"] }
 }
 
@@ -632,7 +619,7 @@ test "the warnings and the reason for a halt agree with a plain account" (
   // Limits this low would halt most long streaks before they got a warning.
   limits = each(drawn, Limits { ..drawn, halt_run: Int.max_value(), halt_percent: 100 })
 
-  var extractor = Extractor(dependence, Options { method, block_size, limits }), bits = List<Bool>()
+  var session = Session(dependence, Options { method, block_size, limits })
   var plain = PlainChecks { limits }, fed = 0, halted_after = 0
   for action in actions {
     var symbols = List<Int>()
@@ -646,19 +633,19 @@ test "the warnings and the reason for a halt agree with a plain account" (
       :cycle(faces, period, rounds, extra) =>
         symbols = cycled(faces[..period].map(face => Int(face)), period * rounds + extra)
       :finish => {
-        extractor.finish(edit bits) catch _ {}
+        session.finish() catch _ {}
         if plain.cause is none {
           plain.finish()
           halted_after = fed
         }
       }
       :reset => {
-        extractor.reset()
+        session.reset()
         plain = PlainChecks { limits }
       }
     }
 
-    extractor.push(symbols, edit bits) catch _ {}
+    session.push(symbols) catch _ {}
     for symbol in symbols {
       fed += 1
       if plain.cause is not none { continue }
@@ -667,48 +654,49 @@ test "the warnings and the reason for a halt agree with a plain account" (
       if plain.seen.size - plain.cuts[plain.cuts.size - 1] == block_size { plain.end_block() }
     }
 
-    expect extractor.warnings() == plain.latest.filter_map(warning => warning)
-    expect extractor.halted == plain.cause.map(cause => Halted { cause, after: halted_after })
+    expect session.warnings() == plain.latest.filter_map(warning => warning)
+    expect session.halted() == plain.cause.map(cause => Halted { cause, after: halted_after })
   }
 }
 
 const their_bits = "001100101001010000"
 
 test "two swapped rolls are taken back and put right" {
-  var extractor = Extractor(:independent), bits = List<Bool>()
-  extractor.push([6, 2, 6, 6, 1, 4, 6, 3, 6, 6, 2, 5], edit bits)
-  extractor.take_back(2)
-  expect extractor.yield == Yield { fed: 10, waiting: 10 }
+  var session = Session(:independent)
+  session.push([6, 2, 6, 6, 1, 4, 6, 3, 6, 6, 2, 5])
+  session.take_back(2)
+  expect session.yield() == Yield { fed: 10, waiting: 10 }
 
-  extractor.push([5, 2], edit bits)
-  extractor.finish(edit bits)
-  expect spelled(bits) == their_bits and extractor.yield == Yield { fed: 12, used: 12, bits: 18 }
+  session.push([5, 2])
+  session.finish()
+  expect spelled(session.bits) == their_bits
+    and session.yield() == Yield { fed: 12, used: 12, bits: 18 }
 }
 
 test "no more can be taken back than was fed" {
-  var extractor = Extractor(:independent), bits = List<Bool>()
-  expect extractor.take_back(0) succeeds
-  expect extractor.take_back(1) fails TooFarBack { count: 1, most: 0 }
+  var session = Session(:independent)
+  expect session.take_back(0) succeeds
+  expect session.take_back(1) fails TooFarBack { count: 1, most: 0 }
 
-  extractor.push(twelve, edit bits)
-  expect extractor.take_back(13) fails TooFarBack { count: 13, most: 12 }
-  expect extractor.yield.waiting == 12
-  extractor.take_back(12)
-  expect extractor.yield == Yield {}
+  session.push(twelve)
+  expect session.take_back(13) fails TooFarBack { count: 13, most: 12 }
+  expect session.yield().waiting == 12
+  session.take_back(12)
+  expect session.yield() == Yield {}
 }
 
 expect "{TooFarBack { count: 13, most: 12 }}" == "can't take back 13: the most is 12"
 
 test "taking back stops at a finish or a reset" {
   is_reset = each(false, true)
-  var extractor = Extractor(:independent), bits = List<Bool>()
-  extractor.push(twelve, edit bits)
-  if is_reset { extractor.reset() } else { extractor.finish(edit bits) }
-  extractor.push([3, 1, 4], edit bits)
-  expect extractor.take_back(4) fails TooFarBack { count: 4, most: 3 }
+  var session = Session(:independent)
+  session.push(twelve)
+  if is_reset { session.reset() } else { session.finish() }
+  session.push([3, 1, 4])
+  expect session.take_back(4) fails TooFarBack { count: 4, most: 3 }
 
-  extractor.take_back(3)
-  expect extractor.yield
+  session.take_back(3)
+  expect session.yield()
     == if is_reset {
       Yield { fed: 12, discarded: 12 }
     } else {
@@ -717,81 +705,80 @@ test "taking back stops at a finish or a reset" {
 }
 
 test "a warning goes with the symbols that caused it, and the one that it replaced comes back" {
-  var extractor = Extractor(:independent), bits = List<Bool>()
-  extractor.push(List.filled(33, 5) + [1] + List.filled(40, 6), edit bits)
-  expect texts(extractor.warnings()) == ["the source showed 6 for 40 symbols in a row"]
-  extractor.take_back(5)
-  expect texts(extractor.warnings()) == ["the source showed 6 for 35 symbols in a row"]
-  extractor.take_back(4)
-  expect texts(extractor.warnings()) == ["the source showed 5 for 33 symbols in a row"]
-  extractor.take_back(34)
-  expect texts(extractor.warnings()).is_empty() and extractor.yield.fed == 31
+  var session = Session(:independent)
+  session.push(List.filled(33, 5) + [1] + List.filled(40, 6))
+  expect texts(session.warnings()) == ["the source showed 6 for 40 symbols in a row"]
+  session.take_back(5)
+  expect texts(session.warnings()) == ["the source showed 6 for 35 symbols in a row"]
+  session.take_back(4)
+  expect texts(session.warnings()) == ["the source showed 5 for 33 symbols in a row"]
+  session.take_back(34)
+  expect texts(session.warnings()).is_empty() and session.yield().fed == 31
 }
 
 test "taking back reopens a block whose bits are still held" {
-  var extractor = Extractor(:independent), bits = List<Bool>()
-  extractor.push(twelve + List.filled(200, 3) + cycled(twelve, 48), edit bits)
-  expect extractor.yield.waiting == 260
-  expect texts(extractor.warnings()) == [
+  var session = Session(:independent)
+  session.push(twelve + List.filled(200, 3) + cycled(twelve, 48))
+  expect session.yield().waiting == 260
+  expect texts(session.warnings()) == [
     "the source showed 3 for 200 symbols in a row",
     "the source showed 3 for 205 of 256 symbols",
     "the source repeated a cycle of 12 for 48 symbols",
   ]
 
-  extractor.take_back(248)
-  extractor.finish(edit bits)
-  expect spelled(bits) == their_bits and extractor.yield == Yield { fed: 12, used: 12, bits: 18 }
-  expect texts(extractor.warnings()).is_empty()
+  session.take_back(248)
+  session.finish()
+  expect spelled(session.bits) == their_bits
+    and session.yield() == Yield { fed: 12, used: 12, bits: 18 }
+  expect texts(session.warnings()).is_empty()
 }
 
 test "the symbol that let a block be used can't be taken back, so no bit is given twice" {
   symbols = fair_rolls(1, 515)
-  var extractor = Extractor(:independent), bits = List<Bool>()
-  extractor.push(symbols[..511], edit bits)
-  expect extractor.take_back(512) fails TooFarBack { count: 512, most: 511 }
+  var session = Session(:independent)
+  session.push(symbols[..511])
+  expect session.take_back(512) fails TooFarBack { count: 512, most: 511 }
 
-  extractor.push(symbols[511..], edit bits)
-  expect extractor.take_back(4) fails TooFarBack { count: 4, most: 3 }
-  extractor.take_back(3)
-  extractor.push(symbols[512..], edit bits)
-  extractor.finish(edit bits)
-  expect bits == extract(symbols, :independent).bits
+  session.push(symbols[511..])
+  expect session.take_back(4) fails TooFarBack { count: 4, most: 3 }
+  session.take_back(3)
+  session.push(symbols[512..])
+  session.finish()
+  expect session.bits == extract(symbols, :independent).bits
 }
 
 test "taking back never lifts a halt, but does forget what was discarded after it" {
-  var extractor = Extractor(:independent), bits = List<Bool>()
-  expect extractor.push(List.filled(260, 6), edit bits) fails Halted { after: 256, .. }
-  expect extractor.finish(edit bits) fails Halted { after: 256, .. }
-  expect extractor.take_back(5) fails TooFarBack { count: 5, most: 4 }
-  expect extractor.take_back(0) succeeds
+  var session = Session(:independent)
+  expect session.push(List.filled(260, 6)) fails Halted { after: 256, .. }
+  expect session.finish() fails Halted { after: 256, .. }
+  expect session.take_back(5) fails TooFarBack { count: 5, most: 4 }
+  expect session.take_back(0) succeeds
 
-  extractor.take_back(4)
-  expect extractor.yield == Yield { fed: 256, discarded: 256 }
-  expect extractor.push(twelve, edit bits) fails Halted { after: 256, .. }
+  session.take_back(4)
+  expect session.yield() == Yield { fed: 256, discarded: 256 }
+  expect session.push(twelve) fails Halted { after: 256, .. }
 }
 
 test "many blocks of a stuck key can be taken back if they haven't tripped a check" {
   symbols = fair_rolls(1, 512)
-  var extractor = Extractor(:independent, Options { limits: Limits.never_halt() })
-  var bits = List<Bool>()
-  extractor.push(symbols + List.filled(5000, 6), edit bits)
-  extractor.take_back(5000)
-  extractor.finish(edit bits)
-  expect extract(symbols, :independent)
-    == Extraction { bits, yield: extractor.yield, warnings: extractor.warnings() }
+  var session = Session(:independent, Options { limits: Limits.never_halt() })
+  session.push(symbols + List.filled(5000, 6))
+  session.take_back(5000)
+  session.finish()
+  expect extract(symbols, :independent) == session.extraction()
 }
 
 test "10,000 symbols of a cycle of constant blocks can all be taken back" {
-  var extractor = Extractor(:independent, Options { block_size: 2 }), bits = List<Bool>()
-  extractor.push(cycled([1, 1, 2, 2], 10_000), edit bits)
-  extractor.take_back(10_000)
-  expect extractor.yield == Yield {} and texts(extractor.warnings()).is_empty()
+  var session = Session(:independent, Options { block_size: 2 })
+  session.push(cycled([1, 1, 2, 2], 10_000))
+  session.take_back(10_000)
+  expect session.yield() == Yield {} and texts(session.warnings()).is_empty()
 }
 
 // How many symbols it says that it could take back.
-fn reach_of(extractor: Extractor) -> Size {
-  var trial = copy extractor
-  trial.take_back(extractor.yield.fed + 1) catch refusal { return refusal.most }
+fn reach_of(session: Session) -> Size {
+  var trial = copy session
+  trial.take_back(session.yield().fed + 1) catch refusal { return refusal.most }
   panic("no more can be taken back than was fed")
 }
 
@@ -800,90 +787,69 @@ test "taking back stops at every 10,000th waiting block, not counting repeats" {
   options = Options { block_size }
   run = block_size * repeats
   symbols = List.filled_by(20_002 * run, at => at / run % 3)
-  var extractor = Extractor(:independent, options), bits = List<Bool>(), cutoff = 0
+  var session = Session(:independent, options), cutoff = 0
   for next in [9999 * run + block_size, 19_999 * run + block_size] {
-    extractor.push(symbols[cutoff..next - 1], edit bits)
-    expect reach_of(extractor) == next - 1 - cutoff
+    session.push(symbols[cutoff..next - 1])
+    expect reach_of(session) == next - 1 - cutoff
 
     // A correction doesn't move the limit.
-    extractor.take_back(100)
-    extractor.push(symbols[next - 101..next + 3], edit bits)
-    expect reach_of(extractor) == 3
-    extractor.take_back(3)
-    expect reach_of(extractor) == 0
+    session.take_back(100)
+    session.push(symbols[next - 101..next + 3])
+    expect reach_of(session) == 3
+    session.take_back(3)
+    expect reach_of(session) == 0
     cutoff = next
   }
 
-  extractor.push(twelve, edit bits)
-  extractor.finish(edit bits)
-  expect extract(symbols[..cutoff] + twelve, :independent, options)
-    == Extraction { bits, yield: extractor.yield, warnings: extractor.warnings() }
+  session.push(twelve)
+  session.finish()
+  expect extract(symbols[..cutoff] + twelve, :independent, options) == session.extraction()
 }
 
 test "blocks that have stopped waiting don't count toward that limit" {
-  var extractor = Extractor(:independent, Options { block_size: 2 }), bits = List<Bool>()
-  extractor.push(cycled([1, 1, 2, 2], 16_000), edit bits)
+  var session = Session(:independent, Options { block_size: 2 })
+  session.push(cycled([1, 1, 2, 2], 16_000))
   match each("finish", "reset", "use") {
-    "finish" => extractor.finish(edit bits)
-    "reset" => extractor.reset()
-    else => extractor.push([1, 2], edit bits)
+    "finish" => session.finish()
+    "reset" => session.reset()
+    else => session.push([1, 2])
   }
 
-  extractor.push(cycled([1, 1, 2, 2], 16_000), edit bits)
-  expect reach_of(extractor) == 16_000
+  session.push(cycled([1, 1, 2, 2], 16_000))
+  expect reach_of(session) == 16_000
 }
 
 test "a stuck key can be taken back however many blocks it fills, even after a long cycle" {
   options = Options { block_size: 2, limits: Limits.never_halt() }
-  var extractor = Extractor(:independent, options), bits = List<Bool>()
-  extractor.push(twelve + cycled([1, 1, 2, 2], each(0, 10_000, 30_000)), edit bits)
-  before = copy extractor
-  extractor.push(List.filled(30_000, 6) + [5, 5], edit bits)
-  expect reach_of(extractor) == reach_of(before) + 30_002
+  var session = Session(:independent, options)
+  session.push(twelve + cycled([1, 1, 2, 2], each(0, 10_000, 30_000)))
+  before = copy session
+  session.push(List.filled(30_000, 6) + [5, 5])
+  expect reach_of(session) == reach_of(before) + 30_002
 
-  extractor.take_back(30_002)
-  expect extractor.yield == before.yield and extractor.warnings() == before.warnings()
+  session.take_back(30_002)
+  expect session.yield() == before.yield() and session.warnings() == before.warnings()
 }
 
 test "a slip can be corrected anywhere in a long stream, except in the last place of a block" {
   dependence = each(Dependence.all)
   options = Options { method: each(Method.all), block_size: each(5, 256) }
   symbols = fair_rolls(1, 1100)
-  var extractor = Extractor(dependence, options), bits = List<Bool>()
+  var session = Session(dependence, options)
   for at, symbol in symbols {
     if (at + 1) % options.block_size != 0 {
-      extractor.push([66], edit bits)
-      extractor.take_back(1)
+      session.push([66])
+      session.take_back(1)
     }
 
-    extractor.push([symbol], edit bits)
+    session.push([symbol])
   }
 
-  extractor.finish(edit bits)
-  expect extract(symbols, dependence, options)
-    == Extraction { bits, yield: extractor.yield, warnings: extractor.warnings() }
+  session.finish()
+  expect extract(symbols, dependence, options) == session.extraction()
 }
 
-// An extractor and its bits. Taking back is compared with keeping a copy after every symbol.
-type Session { extractor: Extractor, bits: List<Bool> = [] }
-
-fn Session.push(edit self, symbols: [Int]) {
-  @extractor.push(symbols, edit @bits) catch _ {}
-}
-
-fn Session.finish(edit self) {
-  @extractor.finish(edit @bits) catch _ {}
-}
-
-fn Session.outcome(self) -> Outcome {
-  Outcome {
-    bits: @bits,
-    yield: @extractor.yield,
-    halted: @extractor.halted,
-    warnings: @extractor.warnings(),
-  }
-}
-
+// Taking back is compared with keeping a copy after every symbol.
 test "taking back agrees with an extractor that was never fed those symbols" (
   seed: Int,
   dependence: Dependence,
@@ -893,7 +859,7 @@ test "taking back agrees with an extractor that was never fed those symbols" (
   loud = Limits { ..Limits.never_halt(), warn_run: 2, warn_percent: 40, window: 11 }
   long = Limits { ..loud, warn_percent: 0, window: 600 }
   options = Options { method, block_size, limits: each(loud, long, short_runs, small_windows) }
-  var rng = random.new(seed), real = Session { extractor: Extractor(dependence, options) }
+  var rng = random.new(seed), real = Session(dependence, options)
 
   // `earlier` has what `plain` was before each symbol that can still be taken back.
   var plain = copy real, earlier = List<Session>()
@@ -903,21 +869,21 @@ test "taking back agrees with an extractor that was never fed those symbols" (
   for _ in 0..200 {
     call = rng.below(calls)
     if call == 0 {
-      if plain.extractor.halted is none { earlier.clear() }
-      real.finish()
-      plain.finish()
+      if plain.halted() is none { earlier.clear() }
+      real.finish() catch _ {}
+      plain.finish() catch _ {}
     } else if call == 1 {
       earlier.clear()
-      real.extractor.reset()
-      plain.extractor.reset()
+      real.reset()
+      plain.reset()
     } else if call % 2 == 0 {
       faces = rng.between(1, 4)
       symbols = List.filled_by(rng.below(20), _ => call % 3 + rng.below(faces))
-      real.push(symbols)
+      real.push(symbols) catch _ {}
       for symbol in symbols {
         before = plain.outcome()
         earlier.push(plain)
-        plain.push([symbol])
+        plain.push([symbol]) catch _ {}
         after = plain.outcome()
         if after.yield.used != before.yield.used or after.halted != before.halted {
           earlier.clear()
@@ -926,9 +892,9 @@ test "taking back agrees with an extractor that was never fed those symbols" (
     } else {
       count = rng.below(earlier.size + 2)
       if count > earlier.size {
-        expect real.extractor.take_back(count) fails TooFarBack { count, most: earlier.size }
+        expect real.take_back(count) fails TooFarBack { count, most: earlier.size }
       } else {
-        real.extractor.take_back(count)
+        real.take_back(count)
         for _ in 0..count { plain = earlier.pop() else panic("there are that many") }
       }
     }
