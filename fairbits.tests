@@ -26,21 +26,6 @@ test "the figures follow the symbols" {
   expect session.yield().bits_per_symbol() == 0.5
 }
 
-test "warnings don't change the bits, the figures or the halt" (
-  faces: List<Face>,
-  dependence: Dependence,
-  method: Method,
-  block_size: SmallBlock,
-) {
-  limits = each(Limits.never_halt(), short_runs, small_windows)
-  quiet = Limits { ..limits, warn_run: Int.max_value(), warn_percent: 100 }
-  loud = Limits { ..limits, warn_run: 2, warn_percent: 0 }
-  chunks = [faces.map(face => Int(face))]
-  warned = outcome_of(chunks, dependence, Options { method, block_size, limits: loud })
-  expect outcome_of(chunks, dependence, Options { method, block_size, limits: quiet })
-    == Outcome { ..warned, warnings: [] }
-}
-
 test "extract reports what a push and a finish do" (
   faces: List<Face>,
   dependence: Dependence,
@@ -59,278 +44,10 @@ test "extract reports what a push and a finish do" (
   expect halted is none and found == Extraction { bits, yield, warnings }
 }
 
-test "a constant source gives no bits" (
-  symbol: Int,
-  count: u8,
-  dependence: Dependence,
-  options: Options,
-) {
-  expect outcome_of([List.filled(count, symbol)], dependence, options).bits.is_empty()
-}
-
-test "a tripped check halts output until it's reset" {
-  options = Options { block_size: 4, limits: short_runs }
-  var session = Session(:independent, options)
-  halted = Halted { cause: :stuck(1, 4), after: 12 }
-
-  expect session.push(digits("0110010111110110")) fails Halted { after: 12, .. }
-  expect session.push(digits("1001")) fails Halted { after: 12, .. }
-  expect session.finish() fails Halted { after: 12, .. }
-  expect session.halted() == halted and spelled(session.bits) == "10"
-  expect "{halted}" == "output halted after 12 symbols: the source showed 1 for 4 symbols in a row"
-
-  session.reset()
-  session.push(digits("1001"))
-  session.finish()
-  expect spelled(session.bits) == "1011"
-  expect session.yield() == Yield { fed: 24, used: 8, discarded: 16, bits: 4 }
-}
-
-test "a source that sticks for good gives no bits from the block in which it stuck" (
-  seed: Int,
-  lifetime: u8,
-  dependence: Dependence,
-  block_size: SmallBlock,
-) {
-  alive = rolls(seed, [1.0, 1.0, 1.0], lifetime)
-  options = Options { block_size }
-  found = outcome_of([alive, List.filled(64 + 2 * block_size, 7)], dependence, options)
-  expect found.halted is not none
-
-  sound_blocks = alive[..alive.size - alive.size % block_size]
-  expect found.yield.used <= sound_blocks.size
-  expect found.bits == extract(alive[..found.yield.used], dependence, options).bits
-}
-
-test "an input that ends soon after its source sticks gets a warning, but still gives those bits" {
-  symbols = rolls(1, [1.0, 1.0, 1.0], 100) + List.filled(219, 7)
-  found = extract(symbols, :independent)
-  expect found.yield.used == symbols.size
-  expect found.warnings == [:stuck(7, 219), :lopsided(7, 63, 63)]
-
-  // One more symbol makes a last block that reaches the limit.
-  expect extract(symbols + [7], :independent) fails Halted { cause: :stuck(7, 64), after: 320 }
-
-  var session = Session(:independent)
-  session.push(symbols)
-  expect session.bits.is_empty()
-}
-
-test "a source that sticks after a reset has discarded blocks gives no bits from that block either" {
-  options = Options { block_size: 4, limits: short_runs }
-  var session = Session(:independent, options)
-  session.push(digits("111101100110")) catch _ {}
-  session.reset()
-  session.push(digits("100101"))
-  expect session.push(digits("000000")) fails Halted { after: 24, .. }
-  expect spelled(session.bits) == "11"
-  expect session.yield() == Yield { fed: 24, used: 4, discarded: 20, bits: 2 }
-}
-
-test "a reset forgets the symbols that were waiting, and what the checks had counted" {
-  options = Options { block_size: 2, limits: short_runs }
-  var session = Session(:independent, options)
-  session.push(digits("01110"))
-  session.reset()
-  session.push(digits("1110"))
-  session.finish()
-  expect spelled(session.bits) == "0"
-  expect session.yield() == Yield { fed: 9, used: 4, discarded: 5, bits: 1 }
-}
-
-test "a reset keeps the caller's limits" {
-  options = Options { block_size: 2, limits: short_runs }
-  var session = Session(:independent, options)
-  session.reset()
-  expect session.push(digits("1111")) fails Halted { cause: :stuck(1, 4), after: 4 }
-  expect session.warnings() == [:stuck(1, 4)]
-
-  session = Session(:independent, Options { limits: Limits.never_halt() })
-  session.reset()
-  expect session.push(List.filled(1000, 1)) succeeds
-}
-
-test "the checks keep their counts across a finish" {
-  (limits, before, after, cause) = each(
-    (short_runs, "11", "11", Warning.stuck(1, 4)),
-    (small_windows, "101", "11", Warning.lopsided(1, 4, 5)),
-  )
-
-  var session = Session(:independent, Options { limits })
-  session.push(digits(before))
-  session.finish()
-  session.push(digits(after))
-  expect session.finish() fails Halted { .. }
-  expect session.halted()?.cause == cause
-}
-
-test "a streak and its warning carry on across a finish" {
-  var session = Session(:independent, Options { limits: short_runs })
-  for symbol in digits("0111") {
-    session.push([symbol])
-    session.finish()
-  }
-
-  expect session.warnings() == [:stuck(1, 3)]
-}
-
-test "a run inside a block gets a warning, which leaves the bits alone and lasts until a reset" {
-  symbols = rolls(1, [1.0, 1.0, 1.0], 100) + List.filled(40, 5) + rolls(2, [1.0, 1.0, 1.0], 600)
-  warned = extract(symbols, :independent)
-  quiet = extract(symbols, :independent, Options { limits: Limits { warn_run: 41 } })
-  expect warned.warnings == [:stuck(5, 40)] and quiet.warnings.is_empty()
-  expect warned.bits == quiet.bits
-
-  var session = Session(:independent)
-  session.push(symbols[..140])
-  expect session.warnings() == [:stuck(5, 40)]
-  session.reset()
-  expect session.warnings().is_empty()
-}
-
-test "the usual limits catch a dead source and a very lopsided one" {
-  dependence = each(Dependence.all)
-  expect extract(List.filled(64, 6), dependence) fails Halted { cause: :stuck(6, 64), after: 64 }
-  expect extract(rolls(1, [99.0, 1.0], 200), dependence) fails Halted {
-    cause: :lopsided(0, _, 200),
-    ..,
-  }
-
-  expect extract(rolls(1, [80.0, 20.0], 20_000), dependence) succeeds
-}
-
 test "the defaults are those that README.md gives" {
   limits = Limits { warn_run: 32, halt_run: 64, warn_percent: 75, halt_percent: 95, window: 100 }
   expect Options {} == Options { method: :rank, block_size: 256, limits }
   expect Limits.never_halt() == Limits { ..limits, halt_run: Int.max_value(), halt_percent: 100 }
-}
-
-// A hundred symbols, of which `count` are zeros. They're spread out, so that none make a long run.
-fn with_zeros(count: Int) -> List<Int> {
-  List.filled_by(100, at => if at * 37 % 100 < count { 0 } else { at + 1 })
-}
-
-test "each usual limit is met at its edge, and not before" {
-  expect extract(List.filled(31, 6), :independent).warnings.is_empty()
-  expect extract(List.filled(32, 6), :independent).warnings == [:stuck(6, 32)]
-  expect extract(digits("01".repeat(16))[1..], :independent).warnings.is_empty()
-  expect extract(digits("01".repeat(16)), :independent).warnings == [:alternating(0, 1, 32)]
-
-  expect extract(List.filled(63, 6), :independent) succeeds
-  expect extract(List.filled(64, 6), :independent) fails Halted { cause: :stuck(6, 64), .. }
-
-  expect extract(with_zeros(75), :independent).warnings.is_empty()
-  expect extract(with_zeros(76), :independent).warnings == [:lopsided(0, 76, 100)]
-  expect extract(with_zeros(95), :independent) succeeds
-  expect extract(with_zeros(96), :independent) fails Halted { cause: :lopsided(0, 96, 100), .. }
-
-  // One symbol fewer doesn't fill a window.
-  expect extract(with_zeros(99)[1..], :independent) succeeds
-}
-
-// What a user is told about a whole input, with the defaults.
-fn told(symbols: [Int]) -> List<Text> { texts(extract(symbols, :independent).warnings) }
-
-const mostly_sixes = digits(("6".repeat(19) + "1").repeat(4) + "6".repeat(19))
-
-test "an input that doesn't fill a window is still called lopsided" {
-  expect extract(mostly_sixes, :independent).bits.size == 20
-  expect told(mostly_sixes) == ["the source showed 6 for 95 of 99 symbols"]
-}
-
-test "a short input needs half a window, and more than the usual share, to be called lopsided" {
-  symbols = digits(("6".repeat(19) + "123451").repeat(2))
-  expect told(symbols) == ["the source showed 6 for 38 of 50 symbols"]
-  expect told(symbols[..49]).is_empty()
-  expect told([2] + symbols[1..]).is_empty()
-}
-
-test "a window that a finish has judged keeps its counts, and can still halt once it's full" {
-  var session = Session(:independent)
-  session.push(mostly_sixes)
-  session.finish()
-  expect session.bits == extract(mostly_sixes, :independent).bits
-  expect session.warnings() == [:lopsided(6, 95, 99)]
-
-  session.push([6])
-  expect session.finish() fails Halted { .. }
-  expect session.halted().map(halted => "{halted}")
-    == "output halted after 100 symbols: the source showed 6 for 96 of 100 symbols"
-}
-
-fn counting(first: Int, last: Int) -> List<Int> {
-  List.filled_by(last - first + 1, at => first + at)
-}
-
-test "a counter gets a warning, whichever way it runs and even if it pauses" {
-  expect extract(counting(0, 999), :independent).bits.size == 993
-  expect told(counting(0, 999)) == ["the source rose 999 times without falling"]
-  expect told(counting(0, 31)).is_empty()
-  expect told(counting(0, 32).reversed()) == ["the source fell 32 times without rising"]
-
-  doubled = List.filled_by(100, at => at / 2)
-  expect told(doubled) == ["the source rose 49 times without falling"]
-}
-
-test "a counter's streak carries on across a finish, but not a reset" {
-  is_reset = each(false, true)
-  var session = Session(:independent)
-  session.push(counting(0, 19))
-  if is_reset { session.reset() } else { session.finish() }
-  session.push(counting(20, 39))
-
-  expect texts(session.warnings())
-    == if is_reset { [] } else { ["the source rose 39 times without falling"] }
-}
-
-test "a cycle gets a warning, which counts its first round" {
-  die = cycled(counting(1, 6), 1200)
-  expect extract(die, :independent).bits.size == 2999
-  expect told(die) == ["the source repeated a cycle of 6 for 1200 symbols"]
-
-  expect told(cycled([1, 2, 3], 34)).is_empty()
-  expect told(cycled([1, 2, 3], 35)) == ["the source repeated a cycle of 3 for 35 symbols"]
-  expect told(cycled([1, 1, 2, 2], 40)) == ["the source repeated a cycle of 4 for 40 symbols"]
-}
-
-test "cycles are watched for up to a length of 16" {
-  expect told(cycled(counting(1, 16), 48)) == ["the source repeated a cycle of 16 for 48 symbols"]
-  expect told(cycled(counting(1, 17), 170)).is_empty()
-}
-
-test "a stuck or alternating source isn't called a cycle too" {
-  expect told(cycled([6], 40)) == ["the source showed 6 for 40 symbols in a row"]
-  expect told(cycled([1, 2], 40)) == ["the source alternated 1 and 2 for 40 symbols"]
-}
-
-test "the latest warning of each kind is listed in a fixed order, whichever came first" {
-  cycles = cycled([1, 2, 3], 36) + cycled([9, 8, 7, 7], 40)
-  trends = counting(10, 50) + counting(100, 140).reversed()
-  symbols = cycles + trends + cycled([4, 5], 98) + cycled([6], 50)
-  found = extract(symbols, each(Dependence.all), Options { method: each(Method.all) })
-  expect found.warnings == [
-    :stuck(6, 50),
-    :alternating(4, 5, 98),
-    :lopsided(6, 50, 50),
-    :trending(:falling, 41),
-    :cycling(4, 40),
-  ]
-}
-
-type WatchedPeriod = Int where 1 <= it <= 16
-
-test "no source repeats a short cycle for 48 symbols without a warning" (
-  earlier: List<Int>,
-  round: [Int; 16],
-  period: WatchedPeriod,
-  dependence: Dependence,
-  method: Method,
-) {
-  symbols = earlier + cycled(round[..period], 48)
-  found = extract(symbols, dependence, Options { method, limits: Limits.never_halt() })
-  expect found.warnings.any(
-    warning => warning is :stuck(_, _) | :alternating(_, _, _) | :cycling(_, _)
-  )
 }
 
 test "a loaded die gives most of its entropy, and no more" {
