@@ -1,29 +1,29 @@
-// What an extractor keeps for taking back. Only these tests need its private fields.
+// What's kept for taking back doesn't grow with the input. Only these tests need an extractor's
+// private fields, and the rest are in tests/.
 
 import random
 import ./fairbits { Limits }
-import ./helpers { SmallBlock, cycled, fair_rolls, texts }
+import ./helpers { SmallBlock, cycled, fair_rolls }
+import ./tests/session { Session }
 
-test "what's kept for taking back doesn't grow, even if the source sticks or cycles" {
-  rest = each(fair_rolls(2, 5000), cycled([6], 5000), cycled([1, 2, 3], 5000))
-  options = Options { block_size: each(4, 256), limits: Limits.never_halt() }
-  var extractor = Extractor(each(Dependence.all), options), bits = List<Bool>()
-  extractor.push(fair_rolls(1, 600) + rest, edit bits)
-  expect extractor.history.recording is some(kept) and kept.blocks.runs.size <= 256
-}
-
-// How many runs of symbols it keeps for taking back.
-fn Extractor.kept(self) -> Size { @history.recording?.blocks.runs.size else 0 }
-
-test "a short cycle of constant blocks doesn't fill the memory" {
-  var extractor = Extractor(:independent, Options { block_size: 2 }), bits = List<Bool>()
-  for _ in 0..10 {
-    extractor.push(cycled([1, 1, 2, 2], 10_240), edit bits)
-    expect extractor.kept() <= 10_000
+// The most runs of symbols that are kept at the end of any block.
+fn most_kept(symbols: [Int], dependence: Dependence, block_size: Int) -> Size {
+  var session = Session(dependence, Options { block_size, limits: Limits.never_halt() }), most = 0
+  for block in symbols.chunks(block_size) {
+    session.push(block)
+    most = max(most, session.extractor.history.recording?.blocks.runs.size else 0)
   }
 
-  expect extractor.yield == Yield { fed: 102_400, waiting: 102_400 }
-  expect texts(extractor.warnings()) == ["the source repeated a cycle of 4 for 102400 symbols"]
+  most
+}
+
+test "little is kept of a source that's fair, sticks or cycles within its blocks" {
+  rest = each(fair_rolls(2, 5000), cycled([6], 5000), cycled([1, 2, 3], 5000))
+  expect 0 < most_kept(fair_rolls(1, 600) + rest, each(Dependence.all), each(4, 256)) <= 256
+}
+
+test "at most 10,000 runs are kept of a short cycle of constant blocks" {
+  expect 0 < most_kept(cycled([1, 1, 2, 2], 102_400), :independent, 2) <= 10_000
 }
 
 test "no source of constant blocks fills the memory, whether or not it cycles" (
@@ -31,17 +31,13 @@ test "no source of constant blocks fills the memory, whether or not it cycles" (
   dependence: Dependence,
   block_size: SmallBlock,
 ) {
-  var rng = random.new(seed), bits = List<Bool>()
-  var extractor = Extractor(dependence, Options { block_size, limits: Limits.never_halt() })
-  extractor.push(fair_rolls(seed, rng.below(100) * block_size), edit bits)
-
+  var rng = random.new(seed), symbols = fair_rolls(seed, rng.below(100) * block_size)
   faces = [2, 3, 6, 1 << 60][rng.below(4)]
   is_cycle = rng.chance(0.5)
   for at in 0..25_000 {
-    symbol = if is_cycle { at % faces } else { rng.below(faces) }
-    extractor.push(List.filled(block_size, symbol), edit bits)
-
-    // The checkpoint may still have some of the rolls from before.
-    expect extractor.kept() <= 10_000 + 256
+    symbols.grow_by(block_size, if is_cycle { at % faces } else { rng.below(faces) })
   }
+
+  // The recording may still have some of the rolls from before.
+  expect most_kept(symbols, dependence, block_size) <= 10_000 + 256
 }

@@ -1,6 +1,6 @@
 // When each warning is given, what it says, and that it changes nothing else.
 
-import ../fairbits { Dependence, Halted, Limits, Method, Options, extract }
+import ../fairbits { Dependence, Halted, Limits, Method, Options, Yield, extract }
 import ../helpers { Face, SmallBlock, cycled, digits, rolls, short_runs, small_windows, texts }
 import ./session { Outcome, Session, outcome_of }
 
@@ -122,6 +122,13 @@ test "a cycle gets a warning, which counts its first round" {
   expect told(cycled([1, 2, 3], 34)).is_empty()
   expect told(cycled([1, 2, 3], 35)) == ["the source repeated a cycle of 3 for 35 symbols"]
   expect told(cycled([1, 1, 2, 2], 40)) == ["the source repeated a cycle of 4 for 40 symbols"]
+}
+
+test "a long cycle of constant blocks gets a warning, and all of it waits" {
+  var session = Session(:independent, Options { block_size: 2 })
+  for _ in 0..10 { session.push(cycled([1, 1, 2, 2], 10_240)) }
+  expect session.yield() == Yield { fed: 102_400, waiting: 102_400 }
+  expect texts(session.warnings()) == ["the source repeated a cycle of 4 for 102400 symbols"]
 }
 
 test "cycles are watched for up to a length of 16" {
