@@ -23,7 +23,7 @@ pub type Extractor {
   history: History = History(0),
   pub readonly halted: Halted? = none,
   pub readonly yield: Yield = Yield {},
-  // Proofs keep the whole history here. It takes no room when the program runs.
+  // Proofs keep all that was ever fed here. It takes no room when the program runs.
   internal readonly ledger: ProofOnly<Ledger>,
 }
   // Every symbol is accounted for.
@@ -143,6 +143,7 @@ pub fn Extractor.finish(edit self, edit bits: List<Bool>) fails Halted {
   }
 
   if @halted is none {
+    // The history starts afresh first, so that no time goes on recording the last block.
     @history = History(@yield.fed)
     @end_block(edit bits)
   }
@@ -208,8 +209,8 @@ pub fn Extractor.take_back(edit self, count: Size) fails TooFarBack {
     (old self).keeps_reach_of(self) and @ledger.bits() == (old @ledger).bits()
   }
 
-  most = @yield.fed - @history.out_of_reach
-  if count > most { fail TooFarBack { count, most } }
+  reach = @yield.fed - @history.out_of_reach
+  if count > reach { fail TooFarBack { count, most: reach } }
   if count == 0 { return }
 
   if @halted is none {

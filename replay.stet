@@ -18,11 +18,11 @@ fn Extractor.make_checkpoint(edit self) {
 
 // Goes back to the checkpoint, and feeds in all but the last `count` of the symbols since.
 fn Extractor.replay(edit self, count: Size) {
-  spec is_sound = (old self).follows_ledger() and count <= (old self).reach()
+  spec is_in_reach = (old self).follows_ledger() and count <= (old self).reach()
   spec start = (old self).rewound()
   spec all = (old self).since()
   proved require @halted is none
-  claim if is_sound { @has_replayed(start, all[..all.size - count]) }
+  claim if is_in_reach { @has_replayed(start, all[..all.size - count]) }
 
   (checkpoint, since) = @history.rewind(@block)
   @block.clear()
@@ -30,23 +30,23 @@ fn Extractor.replay(edit self, count: Size) {
   @held = take checkpoint.held
   @yield = checkpoint.yield
   @ledger = checkpoint.ledger
-  prove if is_sound { @is_in_step() }
+  prove if is_in_reach { @is_in_step() }
 
   // Any bits that come of this were given out the first time.
   var repeated = List<Bool>(), left = since.size - count
   for at, run in since.runs {
     spec done = all.size - count - left
 
-    invariant if is_sound {
+    invariant if is_in_reach {
       done == min(tape.symbols_of(since.runs[..at]).size, all.size - count)
         and @has_replayed(start, all[..done])
     }
 
     proof tape.run_is_in_place(since.runs, at)
     for again in 0..min(run.count, left) {
-      invariant if is_sound { @has_replayed(start, all[..done + again]) }
+      invariant if is_in_reach { @has_replayed(start, all[..done + again]) }
 
-      prove if is_sound {
+      prove if is_in_reach {
         all[..done + again + 1] == all[..done + again] + [run.symbol]
       }
 
