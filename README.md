@@ -1,31 +1,117 @@
 # fairbits
 
-A Stet package that extracts fair bits from crooked coins, dice and noise readings, without knowing
-their bias. You feed in symbols, which can be any Ints, and declare whether they're `:independent`
-or `:markov`, meaning that each may depend on the one before. If that's true, then for a given
-number of symbols, all outputs of the same length are exactly equally likely. A drawer turns those
-bits into numbers, a raffle's winners or a shuffled deck.
+Real coins, dice and noise readings are rarely even. This Stet package turns them into fair bits
+without knowing their bias, and turns those bits into numbers, a raffle's winners or a shuffled
+deck. It also watches the source. It warns you of suspicious patterns, and halts its output if the
+source sticks or becomes very lopsided.
 
-It can't confirm your declaration, and it claims no cryptographic strength.
+You feed in *symbols*, which can be any Ints, such as the faces that a die showed. You declare
+whether they're `:independent`, or `:markov`, which means that each may depend on the one before.
+The output is only fair if that's true. The package can't confirm it, and it claims no cryptographic
+strength.
 
-## Using it
-Add it with `stet add PATH/TO/THIS/FOLDER dice/fairbits`.
+## Getting started
+Add the package with `stet add PATH/TO/THIS/FOLDER dice/fairbits`, and run this program. To try it
+in this folder, run `stet run demo/raffle.stet`.
+
+```stet
+import dice/fairbits { Drawer }
+
+fn main() {
+  rolls = [6, 2, 6, 6, 1, 4, 6, 3, 6, 6, 5, 2]
+
+  // This prints "18 bits from 12 rolls".
+  found = fairbits.extract(rolls, :independent)
+  Console.print("{found.bits.size} bits from {found.yield.used} rolls")
+
+  // A drawer spends those same bits on your requests. This prints "B and G".
+  var drawer = Drawer(:independent)
+  drawer.push(rolls)
+  drawer.finish()
+  for warning in drawer.warnings() { Console.print("Warning: {warning}.") }
+  Console.print(drawer.pick(2, ["A", "B", "C", "D", "E", "F", "G", "H"]).join(" and "))
+}
+```
+
+A request fails with `Shortage` if you haven't rolled enough, and with `Halted` if a health check
+has tripped. The [reference](#reference) says how to carry on from each, how to correct a mistyped
+roll, and how anyone can [check a raffle](#checking-a-raffle).
+
+## A few rolls decide the first answers
+The bits aren't mixed, so an answer doesn't rest on all your rolls, and rolling more doesn't change
+that. Rolls are read in blocks, and with the defaults, **the first answers rest on the last few
+rolls of the first block.** Those are the rolls just before your first finish, or those just up to
+the 256th if you roll more than that. Later answers reach further back into that block until its
+bits run out, and the next block's first answers again rest on its last few rolls. So do the first
+answers after a halt. With `:peres`, it's a block's first few rolls instead. Under `:markov`, it's
+the last or first few of the rolls that followed the block's lowest face.
+
+So **a run that's too short for a warning can decide them.** After 44 fair rolls, a 2, five 1s and a
+finish, A and B won a pick of 2 from A to H in all of 1,000 raffles, and none had a warning. A fair
+die can roll that too, and then the raffle is fair. But if your die stuck for a moment, or someone
+placed those few rolls, reading the warnings won't protect you. Every roll has to be sound.
+
+## What's proved
+The compiler proves these for both methods and both declarations, with any symbols, block size and
+limits. [The laws](#the-laws) has their names, and says where the proofs stop.
+
+- **The bits are fair.** If your source is as you declared, then for a given number of symbols, all
+  outputs of the same length are exactly equally likely, even when checks trip. That holds for any
+  pushes, finishes and resets that you choose beforehand, and after you've corrected a slip.
+- **Given fair bits, all of a request's answers are exactly equally likely.** Numbers are in their
+  range, no position is picked twice, and a drawer spends its bits in order.
+- **Chunks don't matter.** With no finish or reset between them, any chunks give the same bits,
+  figures, warnings and halt as one push.
+- **A dead source is caught.** One that only ever shows one symbol gives no bits. If one sticks,
+  then pushing more of that symbol gives no bits from the block in which it stuck, and trips a check
+  within `halt_run` symbols and two blocks. A finish before then does give out that block's bits,
+  with a warning if the run has reached `warn_run`.
+- **A halt is true, and it holds.** A check trips exactly when whole blocks break your limits. You
+  then get no bits or answers until you reset, and no bit from before the halt has any part in an
+  answer after it.
+- **Everything is counted.** Each symbol is used, waiting or discarded, each of a drawer's bits is
+  spent or unspent, and `take_bytes` loses and repeats no bit.
+- **Taking back leaves the bits, figures and halts as if you'd never fed those symbols,** then and
+  later. It never lifts a halt or recalls a bit, and it changes nothing if it fails.
+
+## What's only tested
+- It's only tested that a drawer stays fair over a whole session, whatever earlier requests gave or
+  reported, and that asking early doesn't change its answers, except across a halt. Fairness is
+  counted exactly over every input of 15 coin flips, with halts, rolling on and giving up.
+- The steps for checking a raffle are followed over generated raffles, in tests/raffle.tests.
+- Most of when a warning is given and what it says, and that none is given without cause, is
+  compared with a slow, plain model. Tests also show that the limits for warnings change nothing
+  else, and that taking back leaves the same warnings.
+- A drawer is compared with a plain model too. That covers a shortage's exact figure, that a first
+  try with too few bits spends none, and that it passes on its extractor's warnings, figures, halts
+  and `TooFarBack`. Other tests show that a request for over 100 numbers or items never asks for
+  more bits than it needs.
+- Tests show that chunks don't change the bits if you push the rest of a chunk again after each
+  halt.
+- The defaults, the bits that each roll gives and the bits that a request spends are only tested.
+- So are time and memory. The tests time large requests and long windows, extract blocks of 65,536
+  symbols, and check that little is kept for taking back, even of a source that sticks or cycles.
+
+As a check on the proved claims themselves, the tests also count fairness exactly over every input
+of several lengths, up to 14 coin flips or 8 rolls of a small die, and give long outputs a
+chi-square test.
+
+# Reference
+
+## Extracting bits
+`extract` takes a whole input, and an `Extractor` takes one as it arrives, in chunks of any size.
+Both cut the input into *blocks*, of 256 symbols by default. A block *waits* until a later one shows
+that the source is still alive, or until you finish. It's then *used*, and its bits are given out.
 
 ```stet
 import dice/fairbits { Extractor, Options }
 
 fn main() {
-  // All at once. This prints 18 bits from 12 rolls.
-  found = fairbits.extract([6, 2, 6, 6, 1, 4, 6, 3, 6, 6, 5, 2], :independent)
-  Console.print("{found.bits.size} bits from {found.yield.used} rolls")
-  for warning in found.warnings { Log.line("{warning}") }
-
-  // Or as they arrive, in chunks of any size. This prints 5 bits.
   var extractor = Extractor(:markov, Options { method: :peres }), bits = List<Bool>()
   extractor.push([0, 0, 1, 0, 1, 1, 1], edit bits)
   extractor.push([0, 0, 0, 1, 1, 0], edit bits)
   extractor.finish(edit bits)
-  Console.print("{bits.size} bits")
+  Console.print("{bits.size} bits")  // This prints "5 bits".
   for warning in extractor.warnings() { Log.line("{warning}") }
 }
 ```
@@ -37,9 +123,9 @@ fn main() {
 | `extractor.finish(edit bits)` | Ends the input, and appends the rest of its bits. |
 | `extractor.take_back(count)` | Forgets the last symbols fed. See "Correcting a slip" below. |
 | `extractor.yield` | Counts the symbols `fed`, `used`, `waiting` and `discarded`, and the `bits`. It has `bits_per_symbol()`. |
-| `extractor.warnings()` | The latest warning of each kind, in the order of the table of signs below. |
+| `extractor.warnings()` | The latest warning of each kind, in the order of the table under "Health checks". |
 | `extractor.halted`, `extractor.reset()` | Say why output has halted, and lift the halt. |
-| `take_bytes(edit bits)` | Takes whole bytes from the front, and leaves the odd bits. |
+| `take_bytes(edit bits)` | Takes whole bytes from the front, each with its first bit highest, and leaves the odd bits. |
 
 The first three fail with `Halted` when a health check has tripped. demo/main.stet shows how to
 recover. Don't choose when to finish or reset by looking at the symbols, since that biases the bits.
@@ -50,37 +136,9 @@ where each reset falls, and that changes the bits. To avoid it, reset and then p
 
 ## Drawing numbers, picks and shuffles
 A `Drawer` takes the same declarations and options as an extractor, and keeps the bits to answer
-your requests with. This is demo/deck.stet:
-
-```stet
-import dice/fairbits { Drawer, Shortage }
-
-// This stands in for a real die.
-fn roll(count: Size) -> List<Int> { List.filled_by(count, _ => 1 + Random.below(6)) }
-
-fn main() {
-  var deck = List<Text>()
-  for suit in "CDHS".chars {
-    for rank in "A23456789TJQK".chars { deck.push("{rank}{suit}") }
-  }
-
-  var drawer = Drawer(:independent)
-  loop {
-    shuffled = drawer.shuffle(deck) catch Shortage(short) {
-      // A roll gives about two bits, but a short batch gives fewer, and one roll alone gives none.
-      count = max(short.needed / 2, 20)
-      Console.print("Rolling {count} times ({short}).")
-      drawer.push(roll(count))
-      drawer.finish()
-      continue
-    }
-
-    for warning in drawer.warnings() { Console.print("Warning: {warning}.") }
-    Console.print(shuffled.join(" "))
-    return
-  }
-}
-```
+your requests with. If a request runs short, push more rolls, finish and ask again, as
+demo/deck.stet does to shuffle a deck. A roll of a die gives about two bits, but a short batch gives
+fewer, and one roll alone gives none.
 
 | Call | What it gives |
 |-|-|
@@ -113,21 +171,7 @@ A reset that lifts a halt throws away the unspent bits, which count as spent, an
 request that ran short. So only what you roll after that reset decides the later answers. Any other
 reset keeps both.
 
-### A few rolls decide the first answers
-The bits aren't mixed, so an answer doesn't rest on all your rolls, and rolling more doesn't change
-that. With the defaults, **the first answers rest on the last few rolls of the first block.** Those
-are the rolls just before your first finish, or those just up to the 256th if you roll more than
-that. Later answers reach further back into that block until its bits run out, and the next block's
-first answers again rest on its last few rolls. So do the first answers after a halt. With `:peres`,
-it's a block's first few rolls instead. Under `:markov`, it's the last or first few of the rolls
-that followed the block's lowest face.
-
-So **a run that's too short for a warning can decide them.** After 44 fair rolls, a 2, five 1s and a
-finish, A and B won a pick of 2 from A to H in all of 1,000 raffles, and none had a warning. A fair
-die can roll that too, and then the raffle is fair. But if your die stuck for a moment, or someone
-placed those few rolls, reading the warnings won't protect you. Every roll has to be sound.
-
-### Checking a raffle
+## Checking a raffle
 Before you roll, publish the declaration, the options, the entrants in order and the requests that
 you plan. Afterward, publish one record of all these, in the order that they came:
 
@@ -186,48 +230,32 @@ It's easier to trust a raffle that repeats each request until it succeeds.
 
 ## Correcting a slip
 `take_back(count)` leaves an extractor or a drawer as though its last `count` symbols had never been
-fed, in its figures and its warnings too. This is demo/slip.stet:
-
-```stet
-import dice/fairbits { Drawer, TooFarBack }
-
-fn main() {
-  var drawer = Drawer(:independent)
-  drawer.push([6, 2, 6, 6, 1, 4, 6, 3, 66])  // That 66 should have been 6, 6.
-  drawer.push([5, 2])
-
-  drawer.take_back(3)
-  drawer.push([6, 6, 5, 2])
-
-  // This prints "can't take back 13: the most is 12", and changes nothing.
-  drawer.take_back(13) catch TooFarBack(refusal) { Console.print("{refusal}") }
-
-  // B and G win, just as if there had been no slip.
-  drawer.finish()
-  Console.print(drawer.pick(2, ["A", "B", "C", "D", "E", "F", "G", "H"]).join(" and "))
-}
-```
+fed, in its figures and its warnings too. If you typed 66, 5, 2 for the rolls 6, 6, 5, 2, then take
+back 3 and push the right ones, as demo/slip.stet does.
 
 It takes back all that you ask for, or changes nothing and fails with `TooFarBack`, which has your
 `count` and the `most` that it could take. It reaches back as far as the latest of these:
 
-- **A finish or a reset.**
-- **The end of a block that let earlier symbols be used,** since bits that are out can't be recalled.
-  With the defaults, that first happens at the 512th roll after a finish or a reset, and then at
-  every 256th. Once such a roll is in, it and all before it are final. For longer runs by hand, raise
-  `block_size`.
-- **The symbol that tripped a check,** which is final too, since only a reset lifts a halt. Those
-  that were fed after it can be taken back.
+- **A finish or a reset.** A finish that's refused because output had already halted doesn't count.
+- **The end of a block that let earlier symbols be used,** since bits that are out can't be
+  recalled. With the defaults, that first happens at the 512th roll after a finish or a reset, and
+  then at every 256th. Once such a roll is in, it and all before it are out of reach. For longer
+  runs by hand, raise `block_size`.
+- **The symbol that tripped a check,** since only a reset lifts a halt. Only those that were fed
+  after it can be taken back.
 - **The end of every 10,000th waiting block,** not counting a block that just repeats the one
   before. So a stuck key's blocks count as one, however many it fills. So many only wait if block
   after block shows a single symbol, as 1, 1, 2, 2 does in blocks of 2, and keeping them all would
-  fill the memory.
+  fill the memory. This limit never applies while at most 10,000 symbols are waiting, nor to a push
+  of one symbol over and over that begins by then.
+
+A drawer keeps its unspent bits, and the progress of a request that ran short.
 
 Only use it to make the record match what was rolled. Taking back real rolls and rolling again can
 bias the bits, even if you don't look at them, since whether it's refused depends on the rolls.
 
-It works by feeding in again the symbols that stay, from a recent checkpoint. So with the defaults a
-call costs about as much as pushing a block or two, and more if more symbols are waiting.
+With the defaults, a call costs about as much as pushing a block or two, and more if more symbols
+are waiting.
 
 ## Options
 `method` is `:rank`, the default, which ranks each block among all its rearrangements (Elias), or
@@ -249,8 +277,10 @@ Markov source many times its square. These figures for fair sources are from ben
 The time that `:rank` takes for a block grows with at least the square of its size, to some 20
 seconds for 262,144 rolls. For blocks that large, use `:peres`.
 
-`limits` sets the health checks. Loosen them for a source that's very biased by nature, or pass
-`Limits.never_halt()`.
+## Health checks
+The option `limits` sets the health checks. Loosen them for a source that's very biased by nature,
+or pass `Limits.never_halt()`. A finish keeps the checks' counts. A reset clears those, and keeps
+your limits.
 
 | Sign | Warns | Halts |
 |-|-|-|
@@ -280,65 +310,31 @@ those of a source that sticks shortly before a `finish`, or near the end of what
 Such bits can be far from even, and there's only a warning if the run reaches `warn_run`. A much
 shorter one can decide a raffle, as "A few rolls decide the first answers" explains above.
 
-## What's proved
-These hold for both methods and both declarations, with any symbols, block size and limits.
+## The laws
+| What it shows | Law | File |
+|-|-|-|
+| Outputs of one length are equally likely, including with resets that are only made at a halt. | `outputs_are_equally_likely`, `session`, `extract_is_a_session` | proved.stet |
+| Chunks don't matter. | `push_both_ways` | proved.stet |
+| Taking back undoes a push, and reaches as far in two goes as in one. | `push_and_take_back`, `take_back_both_ways` | proved.stet |
+| The order of a block's symbols can't change whether a check trips, or why. | `order_never_trips`, `order_never_changes_the_cause` | proofs/health.stet |
+| `Limits.never_halt()` never halts. | `halting_can_be_turned_off` | proofs/health.stet |
+| Each outcome of a request comes from as many runs of bits as any other, at every cost. | `outcomes_are_equally_likely` | proofs/uniform.stet |
+| Each series of choices comes from one outcome. | `choices_have_outcomes_of_their_own` | proofs/requests.stet |
+| Each unpicked position comes from one choice. | `unpicked_positions_have_choices_of_their_own` | proofs/requests.stet |
 
-- **If your source is as you declared, all outputs of the same length are exactly equally likely,**
-  even when checks trip. That covers `extract`, and any series of pushes, finishes and resets that's
-  chosen beforehand, including resets that are only made if the output has halted. It still holds
-  once you've corrected a slip, but not if you take back real rolls and roll again.
-- The bits given out are those of the blocks that were used, in order, each read by Elias's or
-  Peres's definition. Discarded and waiting symbols give none.
-- A check trips exactly when whole blocks reach `halt_run` or exceed `halt_percent`, and the order
-  of the symbols within a block can't change that. A reset keeps your limits, and a finish keeps the
-  checks' counts. `Limits.never_halt()` never halts.
-- `halted`, and the failure of any call, say truly which check tripped, on what counts and after how
-  many symbols. The order of the symbols within a block can't change that either.
-- After a check trips, `push` and `finish` fail and give no bits until a reset.
-- Once a source sticks, pushing more of that symbol gives no bits from the block in which it stuck,
-  or from any later one. A check has tripped by the time that you've pushed `halt_run` of them and
-  two blocks more. A `finish` before then, like the one that ends `extract`, does give out that
-  block's bits.
-- Unless output has halted, a run of `warn_run` or more at the end of the input so far has a `:stuck`
-  warning, with its symbol and its whole length since the last reset. That still holds after a
-  `finish`, and for `extract`.
-- If `finish` or `extract` succeeds, and the unfinished window is at least half full and over
-  `warn_percent`, there's a `:lopsided` warning with that window's true figures.
-- A source that only ever shows one symbol gives no bits.
-- Pushing symbols in any chunks, with no finish or reset between them, gives the same bits, figures,
-  warnings and halt as one push.
-- Each symbol fed is counted as used, waiting or discarded, and those counts and the count of bits
-  are exact.
-- **Once symbols are taken back, the bits, yield figures and halts are as if you'd never fed them,**
-  then and after any later pushes, finishes and resets. That the warnings are too is only tested.
-- You can take back just as many symbols in two goes as in one.
-- All of your last push can be taken back, unless it tripped a check, let any symbols be used or
-  ended a 10,000th waiting block. That last limit never applies while at most 10,000 symbols are
-  waiting, nor to a push of one symbol over and over that begins by then.
-- Taking back never reaches past a reset or a finish. A finish that's refused because output had
-  already halted doesn't count.
-- Taking back never lifts a halt, or changes the counts of used symbols and bits. It changes nothing
-  at all if it fails or takes back none. An extractor's `TooFarBack` has the true figures.
-- `take_bytes` loses and repeats no bit, and puts each byte's first bit highest.
+The first law is about the `Ledger` in proofs/ledger.stet, which an extractor is proved to follow,
+and proofs/twins.stet gives the idea. The rest of what's proved is claimed at the top of each call,
+in fairbits.stet, packing.stet, extractor.stet and drawer.stet. That includes these:
 
-For a drawer:
-
-- Its bits are those that an extractor would give. It spends them in order, and the spent and
-  unspent ones add up to the yield's. A request never finishes or otherwise changes the input.
-- **Every answer follows the rule above,** for the bits that its request spent in that try and in
-  those that it carried on from. That a published record leads to those bits is only tested.
-- **No bit from before a halt has any part in an answer after it.**
-- The unspent bits, and the progress of a request that ran short, are kept across a push, a finish,
-  taking back, or a reset that lifts no halt.
-- **Given fair bits, that rule makes all of a request's answers exactly equally likely,** whatever
-  number of bits it spends. That's three laws: each outcome comes from as many runs of bits as any
-  other, each series of choices from one outcome, and each unpicked position from one choice.
-- Numbers are in their range, and no position is picked twice.
-- A request fails with `Impossible` exactly when it's impossible, and otherwise with `Halted`
-  exactly when output has halted. Neither changes anything, and only a reset lifts a halt.
+- The bits follow Elias's or Peres's definition, and `Halted` has the true cause and figures.
+- A long run at the end of the input gets a true `:stuck` warning, unless output has halted. A
+  lopsided window that's at least half full gets a true warning at a finish that succeeds.
+- A whole push can be taken back, unless it met one of the limits under "Correcting a slip".
+- Every answer follows the rule under "Checking a raffle", for the bits that its request read. That
+  a published record leads to those bits is only tested.
+- A request fails with `Impossible` or `Halted` exactly when it should, and never changes the input.
 - For bits, and for up to 100 numbers or items, fewer new bits than a shortage asks for can't be
-  enough. So such a request never runs short when it has the bits that the rule needs. For larger
-  ones, both are only tested.
+  enough.
 
 ### Where the proofs stop
 - The prover doesn't deal in probabilities. It shows that each input that gives one output has a
@@ -349,38 +345,3 @@ For a drawer:
   and so are the ranges of the options.
 - They rely on the claims of Stet's own libraries, such as its big numbers.
 - Picks and shuffles are proved for lists of Ints. The code is the same for other types.
-
-The fairness law is `outputs_are_equally_likely`, in proved.stet. It's about the ledger in
-proofs/ledger.stet, which the Extractor is proved to follow, and proofs/twins.stet gives the idea.
-The drawer's three laws are in proofs/uniform.stet and proofs/requests.stet, and the two about taking
-back are in proved.stet.
-
-## What's only tested
-- The rest of when a warning is given and what it says, and that none is given without cause. That's
-  compared with a plain account of the checks, over generated calls and limits.
-- That taking back leaves the same warnings too. That's compared with an extractor that was never fed
-  those symbols, over generated calls.
-- That what's kept for taking back stays small for a fair die, a stuck one, the cycle 1, 2, 3, and
-  generated sources whose blocks each show only one symbol.
-- That a long `window` takes at most a few times as long as the default one, however often you
-  finish or take back.
-- That changing `warn_run` or `warn_percent` changes nothing but the warnings.
-- That chunks don't change the bits if you push the rest of a chunk again after each halt.
-- That the defaults are those given above.
-- How many bits a die gives for each roll, and `bits_per_symbol()`.
-- That blocks of 65,536 symbols are extracted without a panic.
-- That the laws add up over a drawer's whole session, so that answers stay fair whatever earlier
-  requests gave or reported, and don't depend on how early you asked, except by which side of a halt
-  they fall on. Fairness is counted exactly over every input of 15 coin flips, with halts, with
-  rolling on and with giving up.
-- That the steps for checking a raffle lead from its record to the drawer's answers. tests/raffle.tests
-  follows them over generated raffles, with tries that run short, halts, resets and corrections.
-- How many bits requests spend on average, and how long they take.
-- A shortage's exact figure, and that a first try with too few bits spends none.
-- That a request for more than 100 numbers or items never asks for more bits than it needs.
-- That a drawer passes on its extractor's warnings, figures, halts and `TooFarBack`. That and its
-  answers are compared with a plain account of the rule, over generated calls.
-
-As a check on the claims themselves, the tests also count fairness exactly over every input of
-several lengths, up to 14 coin flips or 8 rolls of a small die, and give long outputs a chi-square
-test.
