@@ -21,7 +21,7 @@ fn survives_many_slips(symbols: [Int]) -> Bool {
   options = Options {}
   var extractor = Extractor(:independent, options), bits = List<Bool>()
   for at, symbol in symbols {
-    // A slip that ended a block would be final.
+    // A slip that ended a block would be out of reach.
     if (at + 1) % options.block_size != 0 {
       extractor.push([66], edit bits)
       extractor.take_back(1)
@@ -42,7 +42,7 @@ fn survives_a_stuck_key(symbols: [Int]) -> Bool {
   ends_right(extractor, bits, symbols, options)
 }
 
-// Nothing is ever used, and there's a cutoff at every 20,000th symbol.
+// Nothing is ever used, and the history fills at every 20,000th symbol.
 fn survives_a_short_cycle() -> Bool {
   options = Options { block_size: 2 }
   symbols = List.filled_by(10_240_000, at => 1 + at / 2 % 2)

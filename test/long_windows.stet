@@ -12,7 +12,7 @@ fn feed(symbols: [Int], batch: Size, habit: Habit, window: Length, edit bits: Li
   for chunk in symbols.chunks(batch) {
     extractor.push(chunk, edit bits)
     if habit is :correct | :correct_and_finish {
-      // A reading that ended a block may be final.
+      // A reading that ended a block may be out of reach.
       extractor.take_back(1) catch fairbits.TooFarBack(_) {}
     }
 

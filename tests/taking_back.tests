@@ -207,10 +207,10 @@ test "taking back stops at every 10,000th waiting block, not counting repeats" {
   options = Options { block_size }
   run = block_size * repeats
   symbols = List.filled_by(20_002 * run, at => at / run % 3)
-  var session = Session(:independent, options), cutoff = 0
+  var session = Session(:independent, options), out_of_reach = 0
   for next in [9999 * run + block_size, 19_999 * run + block_size] {
-    session.push(symbols[cutoff..next - 1])
-    expect reach_of(session) == next - 1 - cutoff
+    session.push(symbols[out_of_reach..next - 1])
+    expect reach_of(session) == next - 1 - out_of_reach
 
     // A correction doesn't move the limit.
     session.take_back(100)
@@ -218,12 +218,12 @@ test "taking back stops at every 10,000th waiting block, not counting repeats" {
     expect reach_of(session) == 3
     session.take_back(3)
     expect reach_of(session) == 0
-    cutoff = next
+    out_of_reach = next
   }
 
   session.push(twelve)
   session.finish()
-  expect extract(symbols[..cutoff] + twelve, :independent, options) == session.extraction()
+  expect extract(symbols[..out_of_reach] + twelve, :independent, options) == session.extraction()
 }
 
 test "blocks that have stopped waiting don't count toward that limit" {
